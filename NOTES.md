@@ -1,0 +1,14 @@
+# Notes
+
+## Open questions
+- **What scale is the fraction on?** SPEC.md doesn't say. It's the usual beta of a lune-based beta-skeleton: 1 is the circle (Gabriel), and 2 is the fattest lens (relative neighborhood). That is the supported range, since past 2 an acute triangle can lose all of its links.
+- **How large may a coordinate be?** SPEC.md gives no limit, but exact answers need one. Coordinates run from -1,000,000,000 to 1,000,000,000, so that a squared distance, and so each half of a recorded setting, fits in an Int.
+- **May two points be at the same place?** They're accepted, and the border rule decides: they're linked to each other, and have the same links to the rest. So k copies of a point make k(k-1)/2 links.
+
+## Rules that must always hold
+1. Two of my points are linked exactly when none of the others is strictly inside the region between them.
+2. Widening the region never gives me a link that I didn't have.
+3. At every supported setting, I can get from any point to any other along links.
+4. A point exactly on the region's border never blocks a link.
+5. When a link is refused, I'm told a point that's strictly inside its region.
+6. The setting recorded for a link is exact: the link is there at that setting, and gone at every wider one.
