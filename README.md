@@ -1,0 +1,3 @@
+# neighbors
+
+Links points that have nothing between them.

@@ -1,0 +1,39 @@
+// Points with integer coordinates, and exact arithmetic on them.
+
+// With this limit, any squared distance fits in an Int.
+pub const max_coordinate = 1_000_000_000
+
+pub type Coordinate = Int where -max_coordinate <= it <= max_coordinate
+
+pub data Point { x: Coordinate, y: Coordinate }
+
+pub data PointOutOfRange { x: Int, y: Int }
+
+Point is Shown {
+  fn text(self) -> Text { "({@x}, {@y})" }
+}
+
+PointOutOfRange is Shown {
+  fn text(self) -> LogLine {
+    "({@x}, {@y}) has a coordinate that isn't between {-max_coordinate} and {max_coordinate}"
+  }
+}
+
+// Makes a point from numbers that haven't been checked.
+pub fn Point.new(x: Int, y: Int) -> Point fails PointOutOfRange {
+  claim succeeds == (max(x, y) <= 1_000_000_000 and min(x, y) >= -1_000_000_000)
+  claim if succeeds { result.x == x and result.y == y }
+
+  Point {
+    x: Coordinate.of(x) else fail PointOutOfRange { x, y },
+    y: Coordinate.of(y) else fail PointOutOfRange { x, y },
+  }
+}
+
+// The dot product of the vectors from this point to a and to b. It's negative exactly when the
+// angle between them is obtuse.
+pub fn Point.dot(self, a: Point, b: Point) -> Int {
+  (a.x - @x) * (b.x - @x) + (a.y - @y) * (b.y - @y)
+}
+
+pub fn Point.squared_distance(self, other: Point) -> Int { @dot(other, other) }
