@@ -37,3 +37,23 @@ pub fn Point.dot(self, a: Point, b: Point) -> Int {
 }
 
 pub fn Point.squared_distance(self, other: Point) -> Int { @dot(other, other) }
+
+// An upright rectangle, including its border.
+pub data Bounds { low: Point, high: Point } where low.x <= high.x and low.y <= high.y
+
+pub fn Bounds.has(self, point: Point) -> Bool {
+  @low.x <= point.x <= @high.x and @low.y <= point.y <= @high.y
+}
+
+pub fn Bounds.including(self, point: Point) -> Bounds {
+  Bounds {
+    low: Point { x: min(@low.x, point.x), y: min(@low.y, point.y) },
+    high: Point { x: max(@high.x, point.x), y: max(@high.y, point.y) },
+  }
+}
+
+pub fn Bounds.longer_side(self) -> Int { max(@high.x - @low.x, @high.y - @low.y) }
+
+pub fn Bounds.nearest_to(self, point: Point) -> Point {
+  Point { x: point.x.clamp(@low.x, @high.x), y: point.y.clamp(@low.y, @high.y) }
+}

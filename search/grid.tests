@@ -1,0 +1,18 @@
+import ../tests/layouts { Layout }
+
+fn is_well_formed(cell: Cell) -> Bool {
+  cell.all_sites().all(site => cell.bounds.has(site.point))
+    and (cell.sites.size <= cell_capacity or cell.bounds.longer_side() == 0)
+    and cell.parts.all(part => is_well_formed(part))
+}
+
+fn depth(cell: Cell) -> Int { 1 + (cell.parts.map(part => depth(part)).max() else 0) }
+
+test "every point is in one cell, and only copies of a point crowd a cell" {
+  points = each(Layout.all).points(each(0, 1, 16, 17, 300), seed: 1)
+  root = of(points)
+  sites = root.all_sites().sorted_by(site => site.index)
+  expect sites == List.filled_by(points.size, index => Site { index, point: points[index] })
+  expect is_well_formed(root)
+  expect depth(root) <= 32
+}

@@ -1,0 +1,60 @@
+// Point sets for tests, chosen for their ties, uneven density and extreme coordinates.
+
+import math { tau }
+import random
+import ../geometry/plane { Point }
+
+pub type Layout =
+  | scattered
+  | lattice
+  | copies
+  | corners
+  | every_scale
+  | diagonal
+  | two_lines
+  | wheel
+
+const limit = 1_000_000_000
+
+pub fn Layout.points(self, count: Size, seed: Int) -> List<Point> {
+  var rng = random.new(seed)
+  List.filled_by(count, _ => {
+    (x, y) = @draw(edit rng)
+    Point { x, y }
+  })
+}
+
+fn Layout.draw(self, edit rng: random.Rng) -> (Int, Int) {
+  match self {
+    :scattered => (within(edit rng, limit), within(edit rng, limit))
+    :lattice => (within(edit rng, 6), within(edit rng, 6))
+    :copies => (rng.below(2), 0)
+    :corners => (near_limit(edit rng), near_limit(edit rng))
+    :every_scale => {
+      reach = 1 << rng.below(30)
+      (within(edit rng, reach), within(edit rng, reach))
+    }
+    :diagonal => {
+      step = within(edit rng, 500)
+      (3 * step, -2 * step)
+    }
+    :two_lines => {
+      step = within(edit rng, 40)
+      gap = 1000 * rng.below(2)
+      (step + gap, step - gap)
+    }
+    :wheel => {
+      angle = tau * rng.float()
+      radius = if rng.chance(0.02) { 0.0 } else { 1e6 }
+      (rounded(radius * angle.cos()), rounded(radius * angle.sin()))
+    }
+  }
+}
+
+fn within(edit rng: random.Rng, reach: Int) -> Int { rng.below(2 * reach + 1) - reach }
+
+fn near_limit(edit rng: random.Rng) -> Int { (limit - rng.below(5)) * (2 * rng.below(2) - 1) }
+
+fn rounded(x: F64) -> Int {
+  x.round().to_int() else panic("a layout's coordinates are finite")
+}
