@@ -6,7 +6,7 @@
 // the points inside that circle by how deep they are.
 
 import ./fractions { Ratio }
-import ./plane { Point }
+import ./plane { Bounds, Coordinate, Point }
 
 // Whether a point is strictly inside the disc that has `end` on its border. This is
 // |point - center|² < radius², multiplied out.
@@ -34,4 +34,37 @@ fn disc_entry_width(end: Point, other_end: Point, point: Point) -> Ratio? {
   along = end.dot(point, other_end)
   if along <= 0 { return none }
   Ratio { numerator: end.squared_distance(point), denominator: along }
+}
+
+// A lens that's ready to be tested against many cells. Its width is at most 2.
+pub type Lens { pub readonly width: Ratio, first: Disc, second: Disc }
+
+// The center is rounded, and is only used to choose which point of a cell to test exactly.
+type Disc { end: Point, other_end: Point, center: Point }
+
+pub fn Lens.new(a: Point, b: Point, width: Ratio) -> Lens {
+  Lens { width, first: Disc(a, b, width), second: Disc(b, a, width) }
+}
+
+// If this is false, no point within the bounds is inside the lens or on its border.
+pub fn Lens.may_touch(self, bounds: Bounds) -> Bool {
+  @first.touches(bounds, @width) and @second.touches(bounds, @width)
+}
+
+fn Disc.new(end: Point, other_end: Point, width: Ratio) -> Disc {
+  x = center_between(end.x, other_end.x, width)
+  y = center_between(end.y, other_end.y, width)
+  Disc { end, other_end, center: Point { x, y } }
+}
+
+// The integer that's nearest to width/2 of the way from `from` to `to`.
+fn center_between(from: Coordinate, to: Coordinate, width: Ratio) -> Coordinate {
+  scaled = i128(width.numerator) * (to - from) + width.denominator
+  from + Int(scaled.floor_div(2 * i128(width.denominator)))
+}
+
+fn Disc.touches(self, bounds: Bounds, width: Ratio) -> Bool {
+  nearest = bounds.nearest_to(@center)
+  i128(@end.squared_distance(nearest)) * width.denominator
+    <= i128(width.numerator) * @end.dot(nearest, @other_end)
 }

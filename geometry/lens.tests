@@ -25,3 +25,18 @@ test "the ends can be given in either order" (a: Point, b: Point, point: Point) 
     (one, other) => expect one is none and other is none
   }
 }
+
+test "a cell of one point is touched exactly when the point is in the lens or on its border" {
+  a = Point(0, 0)
+  b = each(Point(10, 0), Point(-5, 7), Point(1, 1))
+  width = Ratio { numerator: each(2..=8), denominator: 4 }
+  for x in -12..=12 {
+    for y in -12..=12 {
+      point = Point(x, y)
+      has_entered = entry_width(a, b, point) is some(entry) and not width.is_below(entry)
+      is_end = (point == a or point == b) and width.numerator >= 4
+      expect Lens(a, b, width).may_touch(Bounds { low: point, high: point })
+        == (has_entered or is_end)
+    }
+  }
+}

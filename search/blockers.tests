@@ -1,0 +1,25 @@
+import ../tests/layouts { Layout }
+import ./grid as grids
+
+// Looks at every point in order, with no grid.
+fn first_by_scan(points: [Point], a: Point, b: Point) -> Size? {
+  var best: Size? = none, width = Ratio { numerator: 2, denominator: 1 }
+  for index, point in points {
+    if entry_width(a, b, point) is some(entry) and entry.is_below(width) {
+      best = index
+      width = entry
+    }
+  }
+
+  best
+}
+
+test "the grid finds the same blocker as a scan of every point" {
+  points = each(Layout.all).points(150, seed: 2)
+  root = grids.of(points)
+  for a in points[..10] {
+    for b in points {
+      expect first(root, a, b)?.index == first_by_scan(points, a, b)
+    }
+  }
+}
