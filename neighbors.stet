@@ -2,8 +2,10 @@
 
 pub module
 
-import ./geometry/fractions
+import ./geometry/fractions { Ratio }
 import ./geometry/plane
+import ./search/blockers { Blocker }
+import ./search/grid { Cell }
 
 // A point's coordinates run from -max_coordinate to max_coordinate. Make one with Point(x, y).
 pub type Point = plane.Point
@@ -20,3 +22,55 @@ pub const gabriel: Setting = fractions.gabriel
 
 // The widest setting, 2. The region is all that's nearer to both ends than they are to each other.
 pub const relative_neighborhood: Setting = fractions.relative_neighborhood
+
+pub type Verdict = linked(Link) | blocked(Refusal)
+
+// a and b are indexes of points, and a is the lower. The link is there at every setting up to and
+// including last_setting, which is relative_neighborhood if it never disappears.
+pub data Link { a: Size, b: Size, last_setting: Setting }
+
+// blocker is the index of a point that's strictly inside the region. last_setting is the widest
+// setting that has the link, or none if even the circle is blocked.
+pub data Refusal { blocker: Size, last_setting: Setting? }
+
+pub type BadPair = no_such_point(Int) | same_point(Int)
+
+BadPair is Shown {
+  fn text(self) -> LogLine {
+    match self {
+      :no_such_point(index) => "there is no point {index}"
+      :same_point(index) => "point {index} can't be linked to itself"
+    }
+  }
+}
+
+// The graphs of some points at every setting. A point is named by its index in `points`.
+pub type Skeleton { pub readonly points: List<Point>, root: Cell }
+
+pub fn Skeleton.new(points: [Point]) -> Skeleton { Skeleton { points, root: grid.of(points) } }
+
+// Says whether two points are linked at a setting, and if they aren't, which point is in the way.
+// That's the first to enter the region as it widens, and the lowest index if several tie.
+pub fn Skeleton.explain(self, a: Int, b: Int, setting: Setting) -> Verdict fails BadPair {
+  from = @points.get(a) else fail :no_such_point(a)
+  to = @points.get(b) else fail :no_such_point(b)
+  if a == b { fail :same_point(a) }
+
+  first = blockers.first(@root, from, to)
+  last = last_setting(first)
+  if first is some(blocker) and blocker.entry.is_below(Ratio.of(setting)) {
+    return :blocked(Refusal { blocker: blocker.index, last_setting: last })
+  }
+
+  :linked(Link {
+    a: min(a, b),
+    b: max(a, b),
+    last_setting: last else panic("a point in the circle blocks every setting"),
+  })
+}
+
+// The widest setting that has a link, given the first point to enter its lens.
+fn last_setting(first: Blocker?) -> Setting? {
+  blocker = first else return relative_neighborhood
+  if blocker.entry.is_below(Ratio.of(gabriel)) { none } else { blocker.entry.setting() }
+}

@@ -13,9 +13,9 @@ type Search { a: Point, b: Point, lens: Lens, best: Blocker? = none }
 
 // Returns the first point to enter the lens as it widens, or none if the widest lens is empty. Of
 // several that enter together, it's the one with the lowest index.
-pub fn first(grid: Cell, a: Point, b: Point) -> Blocker? {
+pub fn first(root: Cell, a: Point, b: Point) -> Blocker? {
   var search = Search { a, b, lens: Lens(a, b, Ratio.of(relative_neighborhood)) }
-  search.visit(grid)
+  search.visit(root)
   search.best
 }
 

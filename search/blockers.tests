@@ -1,5 +1,4 @@
 import ../tests/layouts { Layout }
-import ./grid as grids
 
 // Looks at every point in order, with no grid.
 fn first_by_scan(points: [Point], a: Point, b: Point) -> Size? {
@@ -16,7 +15,7 @@ fn first_by_scan(points: [Point], a: Point, b: Point) -> Size? {
 
 test "the grid finds the same blocker as a scan of every point" {
   points = each(Layout.all).points(150, seed: 2)
-  root = grids.of(points)
+  root = grid.of(points)
   for a in points[..10] {
     for b in points {
       expect first(root, a, b)?.index == first_by_scan(points, a, b)
