@@ -5,7 +5,8 @@ pub module
 import ./geometry/fractions { Ratio }
 import ./geometry/plane
 import ./search/blockers { Blocker }
-import ./search/grid { Cell }
+import ./search/candidates
+import ./search/grid { Cell, Site }
 
 // A point's coordinates run from -max_coordinate to max_coordinate. Make one with Point(x, y).
 pub type Point = plane.Point
@@ -45,9 +46,35 @@ BadPair is Shown {
 }
 
 // The graphs of some points at every setting. A point is named by its index in `points`.
-pub type Skeleton { pub readonly points: List<Point>, root: Cell }
+pub type Skeleton { pub readonly points: List<Point>, root: Cell, gabriel_links: List<Link> }
 
-pub fn Skeleton.new(points: [Point]) -> Skeleton { Skeleton { points, root: grid.of(points) } }
+// Finds every link, and the last setting that has it.
+pub fn Skeleton.new(points: [Point]) -> Skeleton {
+  root = grid.of(points)
+  var links = List<Link>()
+
+  // In the grid's order, each search reads mostly the same cells as the one before.
+  for site in root.all_sites() { links.append(links_from(root, site)) }
+
+  links.sort_by(link => (link.a, link.b))
+  Skeleton { points, root, gabriel_links: links }
+}
+
+// The graph at a setting. Each link is listed once, in order of a and then b.
+pub fn Skeleton.links(self, setting: Setting) -> List<Link> {
+  @gabriel_links.filter(link => not setting.is_wider_than(link.last_setting))
+}
+
+// The same graph, as a list of each point's neighbors in rising order.
+pub fn Skeleton.neighbors(self, setting: Setting) -> List<List<Size>> {
+  var lists = List.filled(@points.size, List<Size>())
+  for link in @links(setting) {
+    lists[link.a].push(link.b)
+    lists[link.b].push(link.a)
+  }
+
+  lists
+}
 
 // Says whether two points are linked at a setting, and if they aren't, which point is in the way.
 // That's the first to enter the region as it widens, and the lowest index if several tie.
@@ -66,6 +93,15 @@ pub fn Skeleton.explain(self, a: Int, b: Int, setting: Setting) -> Verdict fails
     a: min(a, b),
     b: max(a, b),
     last_setting: last else panic("a point in the circle blocks every setting"),
+  })
+}
+
+// The links that join a site to those with higher indexes, at the narrowest setting.
+fn links_from(root: Cell, site: Site) -> List<Link> {
+  candidates.around(root, site.point).filter_map(other => {
+    if other.index <= site.index { return none }
+    last = try last_setting(blockers.first(root, site.point, other.point))
+    Link { a: site.index, b: other.index, last_setting: last }
   })
 }
 

@@ -13,6 +13,18 @@ pub fn is_linked(points: [Point], a: Size, b: Size, width: (Int, Int)) -> Bool {
   not points.any(point => is_inside(points[a], points[b], width, point))
 }
 
+// Every linked pair, in order.
+pub fn pairs(points: [Point], width: (Int, Int)) -> List<(Int, Int)> {
+  var linked = List<(Int, Int)>()
+  for a in 0..points.size {
+    for b in a + 1..points.size {
+      if is_linked(points, a, b, width) { linked.push((a, b)) }
+    }
+  }
+
+  linked
+}
+
 // Every length is multiplied by twice the denominator, which makes the center whole.
 fn is_in_disc(end: Point, other: Point, width: (Int, Int), point: Point) -> Bool {
   radius_x = product(width.0, other.x - end.x)

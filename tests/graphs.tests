@@ -1,0 +1,91 @@
+import graph { Graph }
+import neighbors { Point, Setting, Skeleton, gabriel, relative_neighborhood }
+import ./layouts { Layout }
+import ./model
+
+fn pairs(skeleton: Skeleton, setting: Setting) -> List<(Int, Int)> {
+  skeleton.links(setting).map(link => (Int(link.a), Int(link.b)))
+}
+
+test "fewer than two points have no links" {
+  expect Skeleton([]).links(gabriel).is_empty() and Skeleton([]).neighbors(gabriel).is_empty()
+  expect Skeleton([Point(1, 2)]).neighbors(gabriel) == [List<Size>()]
+}
+
+test "a square keeps both diagonals in the circle, and loses them just past it" {
+  square = Skeleton([Point(0, 0), Point(1, 0), Point(1, 1), Point(0, 1)])
+  expect pairs(square, gabriel) == [(0, 1), (0, 2), (0, 3), (1, 2), (1, 3), (2, 3)]
+  expect pairs(square, Setting(1_000_001, 1_000_000)) == [(0, 1), (0, 3), (1, 2), (2, 3)]
+}
+
+test "two longest sides that tie both stay" {
+  triangle = Skeleton([Point(0, 0), Point(2, 0), Point(1, 9)])
+  expect pairs(triangle, relative_neighborhood) == [(0, 1), (0, 2), (1, 2)]
+}
+
+test "copies of a point are linked to each other, and share their other links" {
+  skeleton = Skeleton([Point(0, 0), Point(0, 0), Point(5, 0), Point(9, 0)])
+  expect pairs(skeleton, each(gabriel, relative_neighborhood)) == [(0, 1), (0, 2), (1, 2), (2, 3)]
+}
+
+fn expect_the_models_graph(points: [Point], width: (Int, Int)) {
+  skeleton = Skeleton(points)
+  setting = Setting(width.0, width.1)
+  expected = model.pairs(points, width)
+  expect pairs(skeleton, setting) == expected
+
+  lists = skeleton.neighbors(setting)
+  expect lists.size == points.size
+  for index, list in lists {
+    touching = expected.filter(((a, b)) => a == index or b == index)
+    expect list.map(other => Int(other)) == touching.map(((a, b)) => a + b - index).sorted()
+  }
+}
+
+test "each layout has the model's graph" {
+  expect_the_models_graph(each(Layout.all).points(70, seed: 5), each((1, 1), (13, 10), (2, 1)))
+}
+
+type Small = Int where -5 <= it <= 5
+type Twelfths = Int where 12 <= it <= 24
+
+test "points with many ties have the model's graph" (
+  places: List<(Small, Small)>,
+  width: Twelfths,
+) {
+  expect_the_models_graph(places.map(((x, y)) => Point { x, y }), (width, 12))
+}
+
+test "any points have the model's graph" (points: List<Point>, width: Twelfths) {
+  expect_the_models_graph(points, (width, 12))
+}
+
+test "a link is there at its last setting, and gone just past it" {
+  points = each(Layout.all).points(60, seed: 6)
+  skeleton = Skeleton(points)
+  for link in skeleton.links(gabriel) {
+    last = link.last_setting
+    expect model.is_linked(points, link.a, link.b, (last.numerator, last.denominator))
+    expect skeleton.explain(link.b, link.a, last) == :linked(link)
+    if last == relative_neighborhood { continue }
+
+    scale = (Int.max_value() - 1) / last.numerator
+    past = (last.numerator * scale + 1, last.denominator * scale)
+    expect not model.is_linked(points, link.a, link.b, past)
+    expect skeleton.explain(link.a, link.b, Setting(past.0, past.1)) is :blocked(refusal)
+      and refusal.last_setting == last
+  }
+}
+
+test "widening only removes links, and leaves the graph connected" {
+  skeleton = Skeleton(each(Layout.all).points(300, seed: 7))
+  var before = Set.of(pairs(skeleton, gabriel))
+  for tenths in 10..=20 {
+    links = pairs(skeleton, Setting(tenths, 10))
+    expect links.all(link => before.has(link))
+    before = Set.of(links)
+
+    both_ways = links + links.map(((a, b)) => (b, a))
+    expect Graph.from_edges(300, both_ways)?.reachable([0]).size == 300
+  }
+}
