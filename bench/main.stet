@@ -1,0 +1,55 @@
+// Times the package on large point sets, both ordinary and awkward. Its arguments are a number of
+// points and, optionally, the one shape to try.
+
+import math { tau }
+import neighbors { Point, Skeleton, gabriel }
+import random
+
+type Shape = scattered | towns | lattice | line | two_lines | ring | wheel | copies
+
+fn main() -> u8 {
+  args = Env.args()
+  count = Size.of(args.first()?.to_int() else -1) else {
+    Log.line("usage: bench COUNT [SHAPE]")
+    return 2
+  }
+
+  for shape in Shape.all {
+    if args.get(1) is some(wanted) and "{wanted}" != shape.name { continue }
+    var rng = random.new(1)
+    points = List.filled_by(count, index => place(shape, index, count, edit rng))
+
+    start = Clock.monotonic()
+    links = Skeleton(points).links(gabriel)
+    Console.print("{shape}: {links.size} links in {(Clock.monotonic() - start).ms()} ms")
+  }
+
+  0
+}
+
+fn place(shape: Shape, index: Size, count: Size, edit rng: random.Rng) -> Point {
+  turn = F64(index) / F64(count)
+  match shape {
+    :scattered => Point(rng.below(1_000_000_000), rng.below(1_000_000_000))
+    :towns => {
+      town = index % 20
+      center = polar(4e7 * F64(town), 0.38 * F64(town))
+      offset = polar(F64(1000 << (town / 2)) * rng.float(), rng.float())
+      Point(center.x + offset.x, center.y + offset.y)
+    }
+    :lattice => Point(index % count.isqrt(), index / count.isqrt())
+    :line => Point(3 * index, 2 * index)
+    :two_lines => Point(index + index % 2 * count, index - index % 2 * count)
+    :ring => polar(1e9, turn)
+    :wheel => polar(if index == 0 { 0.0 } else { 1e9 }, turn)
+    :copies => Point(max(index - 4 * count.isqrt(), 0), 0)
+  }
+}
+
+fn polar(radius: F64, turn: F64) -> Point {
+  Point(rounded(radius * (tau * turn).cos()), rounded(radius * (tau * turn).sin()))
+}
+
+fn rounded(x: F64) -> Int {
+  x.round().to_int() else panic("a shape's coordinates are finite")
+}
