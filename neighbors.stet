@@ -83,7 +83,7 @@ pub fn Skeleton.explain(self, a: Int, b: Int, setting: Setting) -> Verdict fails
   to = @points.get(b) else fail :no_such_point(b)
   if a == b { fail :same_point(a) }
 
-  first = blockers.first(@root, from, to)
+  first = blockers.first(@root, from, to, :deepest)
   last = last_setting(first)
   if first is some(blocker) and blocker.entry.is_below(Ratio.of(setting)) {
     return :blocked(Refusal { blocker: blocker.index, last_setting: last })
@@ -100,7 +100,7 @@ pub fn Skeleton.explain(self, a: Int, b: Int, setting: Setting) -> Verdict fails
 fn links_from(root: Cell, site: Site) -> List<Link> {
   candidates.around(root, site.point).filter_map(other => {
     if other.index <= site.index { return none }
-    last = try last_setting(blockers.first(root, site.point, other.point))
+    last = try last_setting(blockers.first(root, site.point, other.point, :any_in_circle))
     Link { a: site.index, b: other.index, last_setting: last }
   })
 }

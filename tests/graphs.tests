@@ -47,16 +47,15 @@ test "each layout has the model's graph" {
 }
 
 type Small = Int where -5 <= it <= 5
+type Places = List<(Small, Small)> where it.size <= 80
+type Points = List<Point> where it.size <= 80
 type Twelfths = Int where 12 <= it <= 24
 
-test "points with many ties have the model's graph" (
-  places: List<(Small, Small)>,
-  width: Twelfths,
-) {
+test "points with many ties have the model's graph" (places: Places, width: Twelfths) {
   expect_the_models_graph(places.map(((x, y)) => Point { x, y }), (width, 12))
 }
 
-test "any points have the model's graph" (points: List<Point>, width: Twelfths) {
+test "any points have the model's graph" (points: Points, width: Twelfths) {
   expect_the_models_graph(points, (width, 12))
 }
 
@@ -88,4 +87,17 @@ test "widening only removes links, and leaves the graph connected" {
     both_ways = links + links.map(((a, b)) => (b, a))
     expect Graph.from_edges(300, both_ways)?.reachable([0]).size == 300
   }
+}
+
+test "a hub is linked to every point of an exact circle around it" {
+  var points: List<Point> = [Point(0, 0)]
+  for x in -325..=325 {
+    y = (325 * 325 - x * x).isqrt()
+    if x * x + y * y != 325 * 325 { continue }
+    points.push(Point(x, y))
+    points.push_unique(Point(x, -y))
+  }
+
+  expect Skeleton(points).neighbors(relative_neighborhood)[0].size == 60
+  expect_the_models_graph(points[each(0, 1)..], each((1, 1), (2, 1)))
 }
