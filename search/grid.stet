@@ -14,14 +14,36 @@ pub type Cell {
   pub readonly sites: List<Site>,
   pub readonly parts: List<Cell>,
 }
+  claim every site: Site {
+    if is_among(@sites, @parts, site) { @bounds.has(site.point) }
+  }
+
+// Whether a site is in this cell, at any depth.
+pub spec fn Cell.holds(self, site: Site) -> Bool { is_among(@sites, @parts, site) }
+
+spec fn is_among(sites: [Site], parts: [Cell], site: Site) -> Bool {
+  sites.has(site) or any part in parts { is_among(part.sites, part.parts, site) }
+}
+
+pub spec fn Cell.holds_exactly(self, points: [Point]) -> Bool {
+  every site: Site {
+    @holds(site) == (site.index < points.size and points[site.index] == site.point)
+  }
+}
 
 // Returns the outermost cell.
 pub fn of(points: [Point]) -> Cell {
+  claim result.holds_exactly(points)
+
   cell_of(List.filled_by(points.size, index => Site { index, point: points[index] }))
 }
 
-// Each level halves the longer side, so cells nest at most 32 deep.
+// allow(deep-input): each level halves the longer side, so cells nest at most 32 deep.
 fn cell_of(take sites: List<Site>) -> Cell {
+  claim every site: Site { result.holds(site) == (old sites).has(site) }
+  claim terminates
+  decreases sites.size
+
   bounds = bounds_of(sites)
   if sites.size <= cell_capacity or bounds.longer_side() == 0 {
     return Cell { bounds, sites, parts: [] }
@@ -29,6 +51,12 @@ fn cell_of(take sites: List<Site>) -> Cell {
 
   var parts = List<Cell>()
   for quarter in 0..4 {
+    invariant every site: Site {
+      (any part in parts { part.holds(site) })
+        == (sites.has(site) and quarter_of(bounds, site.point) < quarter)
+    }
+
+    prove any site in sites { quarter_of(bounds, site.point) != quarter }
     members = sites.filter(site => quarter_of(bounds, site.point) == quarter)
     if not members.is_empty() { parts.push(cell_of(members)) }
   }
@@ -37,6 +65,14 @@ fn cell_of(take sites: List<Site>) -> Cell {
 }
 
 fn bounds_of(sites: [Site]) -> Bounds {
+  claim every site in sites { result.has(site.point) }
+  claim if not sites.is_empty() {
+    sites.any(site => site.point.x == result.low.x)
+      and sites.any(site => site.point.x == result.high.x)
+      and sites.any(site => site.point.y == result.low.y)
+      and sites.any(site => site.point.y == result.high.y)
+  }
+
   start = sites.first()?.point else Point { x: 0, y: 0 }  // With no sites, any bounds will do.
   var bounds = Bounds { low: start, high: start }
   for site in sites { bounds = bounds.including(site.point) }
@@ -51,12 +87,23 @@ fn quarter_of(bounds: Bounds, point: Point) -> Int {
 
 // The position of the part that a search around the point should start with, if there are parts.
 pub fn Cell.nearest_part(self, point: Point) -> Size? {
+  claim if result is some(at) { at < @parts.size } else { @parts.is_empty() }
+
   @parts.find_min_by(part => part.bounds.nearest_to(point).squared_distance(point))
 }
 
 // Lists the sites cell by cell, so that those near each other mostly come together.
 pub fn Cell.all_sites(self) -> List<Site> {
+  claim every site: Site { result.has(site) == @holds(site) }
+
   var sites = copy @sites
-  for part in @parts { sites.append(part.all_sites()) }
+  for at, part in @parts {
+    invariant every site: Site {
+      sites.has(site) == (@sites.has(site) or any i in 0..at { @parts[i].holds(site) })
+    }
+
+    sites.append(part.all_sites())
+  }
+
   sites
 }
