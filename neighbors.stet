@@ -86,7 +86,7 @@ pub fn Skeleton.explain(self, a: Int, b: Int, setting: Setting) -> Verdict fails
   first = blockers.first(@root, from, to, :deepest)
   last = last_setting(first)
   if first is some(blocker) and blocker.entry.is_below(Ratio.of(setting)) {
-    return :blocked(Refusal { blocker: blocker.index, last_setting: last })
+    return :blocked(Refusal { blocker: blocker.site.index, last_setting: last })
   }
 
   :linked(Link {

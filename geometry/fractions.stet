@@ -68,3 +68,8 @@ pub fn Setting.is_wider_than(self, other: Setting) -> Bool {
 
 // The setting as a float, for display. Two settings that differ may give the same float.
 pub fn Setting.approximate(self) -> F64 { F64(@numerator) / F64(@denominator) }
+
+pub proof fn stays_below(low: Ratio, middle: Ratio, high: Ratio) {
+  claim if low.is_below(middle) and not high.is_below(middle) { low.is_below(high) }
+  claim if not middle.is_below(low) and middle.is_below(high) { low.is_below(high) }
+}

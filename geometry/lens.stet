@@ -5,7 +5,7 @@
 // border. At width 1 both are the circle on a and b. Widths below 1 aren't settings, but they rank
 // the points inside that circle by how deep they are.
 
-import ./fractions { Ratio }
+import ./fractions { Ratio, stays_below }
 import ./plane { Bounds, Coordinate, Point }
 
 // Whether a point is strictly inside the disc that has `end` on its border. This is
@@ -38,16 +38,23 @@ fn disc_entry_width(end: Point, other_end: Point, point: Point) -> Ratio? {
 
 // A lens that's ready to be tested against many cells. Its width is at most 2.
 pub type Lens { pub readonly width: Ratio, first: Disc, second: Disc }
+  claim @first.is_centered(@width) and @second.is_centered(@width)
 
 // The center is rounded, and is only used to choose which point of a cell to test exactly.
 type Disc { end: Point, other_end: Point, center: Point }
 
 pub fn Lens.new(a: Point, b: Point, width: Ratio) -> Lens {
+  claim result.width == width and result.joins(a, b)
+
   Lens { width, first: Disc(a, b, width), second: Disc(b, a, width) }
 }
 
 // If this is false, no point within the bounds is inside the lens or on its border.
 pub fn Lens.may_touch(self, bounds: Bounds) -> Bool {
+  claim every point: Point {
+    if bounds.has(point) and @has(point) { result }
+  }
+
   @first.touches(bounds, @width) and @second.touches(bounds, @width)
 }
 
@@ -59,12 +66,84 @@ fn Disc.new(end: Point, other_end: Point, width: Ratio) -> Disc {
 
 // The integer that's nearest to width/2 of the way from `from` to `to`.
 fn center_between(from: Coordinate, to: Coordinate, width: Ratio) -> Coordinate {
+  claim is_center(from, to, width, result)
+
   scaled = i128(width.numerator) * (to - from) + width.denominator
   from + Int(scaled.floor_div(2 * i128(width.denominator)))
 }
 
 fn Disc.touches(self, bounds: Bounds, width: Ratio) -> Bool {
+  proved require @is_centered(width)
+  claim every point: Point {
+    if bounds.has(point) and is_in_disc(@end, @other_end, width, point) { result }
+  } by {
+    nearest_is_deepest(self, bounds, width, point)
+  }
+
   nearest = bounds.nearest_to(@center)
   i128(@end.squared_distance(nearest)) * width.denominator
     <= i128(width.numerator) * @end.dot(nearest, @other_end)
+}
+
+pub spec fn Lens.has(self, point: Point) -> Bool {
+  is_in_disc(@first.end, @first.other_end, @width, point)
+    and is_in_disc(@second.end, @second.other_end, @width, point)
+}
+
+pub spec fn Lens.joins(self, a: Point, b: Point) -> Bool {
+  every point: Point { @has(point) == is_in_lens(a, b, @width, point) }
+}
+
+spec fn Disc.is_centered(self, width: Ratio) -> Bool {
+  is_center(@end.x, @other_end.x, width, @center.x)
+    and is_center(@end.y, @other_end.y, width, @center.y)
+}
+
+// Whether a coordinate is within a half of the true center's.
+spec fn is_center(from: Int, to: Int, width: Ratio, center: Int) -> Bool {
+  error = 2 * width.denominator * (center - from) - width.numerator * (to - from)
+  0 - width.denominator <= error <= width.denominator
+}
+
+// One axis's share of the test for a disc. A point is inside if its two shares add up to less
+// than 0.
+spec fn share(from: Int, to: Int, width: Ratio, at: Int) -> Int {
+  (at - from) * (at - from) * width.denominator - width.numerator * (at - from) * (to - from)
+}
+
+proof fn share_grows_outward(from: Int, to: Int, width: Ratio, center: Int, near: Int, far: Int) {
+  require is_center(from, to, width, center), center <= near <= far or far <= near <= center
+  claim share(from, to, width, near) <= share(from, to, width, far)
+
+  slope = width.denominator * (far + near - 2 * from) - width.numerator * (to - from)
+  prove share(from, to, width, far) - share(from, to, width, near) == (far - near) * slope
+  prove if far > near { slope >= 0 }
+  prove if far < near { slope <= 0 }
+}
+
+proof fn shares_decide(end: Point, other_end: Point, width: Ratio, point: Point) {
+  claim is_in_disc(end, other_end, width, point)
+    == (share(end.x, other_end.x, width, point.x) + share(end.y, other_end.y, width, point.y) < 0)
+}
+
+proof fn nearest_is_deepest(disc: Disc, bounds: Bounds, width: Ratio, point: Point) {
+  require disc.is_centered(width),
+    bounds.has(point),
+    is_in_disc(disc.end, disc.other_end, width, point)
+  claim is_in_disc(disc.end, disc.other_end, width, bounds.nearest_to(disc.center))
+
+  nearest = bounds.nearest_to(disc.center)
+  share_grows_outward(disc.end.x, disc.other_end.x, width, disc.center.x, nearest.x, point.x)
+  share_grows_outward(disc.end.y, disc.other_end.y, width, disc.center.y, nearest.y, point.y)
+  shares_decide(disc.end, disc.other_end, width, point)
+  shares_decide(disc.end, disc.other_end, width, nearest)
+}
+
+pub proof fn wider_lens_has_more(a: Point, b: Point, narrow: Ratio, wide: Ratio) {
+  require not wide.is_below(narrow)
+  claim every point: Point {
+    if is_in_lens(a, b, narrow, point) { is_in_lens(a, b, wide, point) }
+  } by {
+    if entry_width(a, b, point) is some(entry) { stays_below(entry, narrow, wide) }
+  }
 }

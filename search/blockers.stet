@@ -1,40 +1,65 @@
 // Finds the point that blocks a link, by searching the grid with a lens that narrows to each better
 // point that it finds.
 
-import ../geometry/fractions { Ratio, gabriel, relative_neighborhood }
-import ../geometry/lens { Lens, entry_width }
+import ../geometry/fractions { Ratio, gabriel, relative_neighborhood, stays_below }
+import ../geometry/lens { Lens, entry_width, is_in_lens, wider_lens_has_more }
 import ../geometry/plane { Point }
 import ./grid { Cell, Site }
 
 // A point that blocks a link at every width above `entry`.
-pub data Blocker { index: Size, entry: Ratio }
+pub data Blocker { site: Site, entry: Ratio }
 
 // Any point inside the circle shows that a pair is never linked, and finding the deepest can take
 // much longer.
 pub type Goal = deepest | any_in_circle
 
 type Search { a: Point, b: Point, goal: Goal, lens: Lens, best: Blocker? = none }
+  claim @lens.joins(@a, @b) and @lens.width == clearance(@best)
+  claim if @best is some(best) { best.blocks(@a, @b) }
 
 // Returns the first point to enter the lens as it widens, or none if the widest lens is empty. Of
 // several that enter together, it's the one with the lowest index. With :any_in_circle, it may
 // instead be another point inside the circle.
 pub fn first(root: Cell, a: Point, b: Point, goal: Goal) -> Blocker? {
+  claim if result is some(blocker) { root.holds(blocker.site) and blocker.blocks(a, b) }
+  claim if goal is :deepest or not clearance(result).is_below(Ratio.of(gabriel)) {
+    every site: Site {
+      if root.holds(site) { not is_in_lens(a, b, clearance(result), site.point) }
+    }
+  }
+
   var search = Search { a, b, goal, lens: Lens(a, b, Ratio.of(relative_neighborhood)) }
   search.visit(root)
   search.best
 }
 
 fn Search.visit(edit self, cell: Cell) {
+  claim @follows(old self) and @has_cleared(cell)
+  claim @best == old @best or @has_best_from(cell)
+
   if @is_done() or not @lens.may_touch(cell.bounds) { return }
-  for site in cell.sites {
+  for at, site in cell.sites {
+    invariant @follows(old self) and (@best == old @best or @has_best_from(cell))
+    invariant every i in 0..at { not @lens.has(cell.sites[i].point) }
+
     @consider(site)
-    if cell.bounds.longer_side() == 0 { break }  // The rest are copies, with higher indexes.
+    if cell.bounds.longer_side() == 0 {
+      // The rest are copies, with higher indexes.
+      prove every other in cell.sites { cell.holds(other) and other.point == cell.bounds.low }
+      break
+    }
   }
+
+  prove every site in cell.sites { not @lens.has(site.point) }
 
   // Points near the middle narrow the lens most, which rules out the most cells.
   nearest = cell.nearest_part(Point { x: (@a.x + @b.x) / 2, y: (@a.y + @b.y) / 2 }) else return
   @visit(cell.parts[nearest])
   for at, part in cell.parts {
+    invariant @follows(old self) and (@best == old @best or @has_best_from(cell))
+    invariant every site in cell.sites { not @lens.has(site.point) }
+    invariant @has_cleared(cell.parts[nearest]) and every i in 0..at { @has_cleared(cell.parts[i]) }
+
     if at != nearest { @visit(part) }
   }
 }
@@ -44,11 +69,47 @@ fn Search.is_done(self) -> Bool {
 }
 
 fn Search.consider(edit self, site: Site) {
+  claim @follows(old self) and not @lens.has(site.point)
+  claim @best == old @best or @best?.site == site
+
   entry = entry_width(@a, @b, site.point) else return
-  if entry.is_below(@lens.width) {
+  wins_tie = @best is some(best) and site.index < best.site.index and not best.entry.is_below(entry)
+  if entry.is_below(@lens.width) or wins_tie {
+    proof wider_lens_has_more(@a, @b, entry, @lens.width)
+    proof stays_below(entry, @lens.width, Ratio.of(gabriel))
+    proof stays_below(entry, @lens.width, Ratio.of(relative_neighborhood))
     @lens = Lens(@a, @b, entry)
-    @best = Blocker { index: site.index, entry }
-  } else if @best is some(best) and site.index < best.index and not best.entry.is_below(entry) {
-    @best = Blocker { ..best, index: site.index }
+    @best = Blocker { site, entry }
   }
+}
+
+// Whether this is a later state of the same search.
+spec fn Search.follows(self, earlier: Search) -> Bool {
+  @a == earlier.a
+    and @b == earlier.b
+    and @goal == earlier.goal
+    and (@is_done() or not earlier.is_done())
+    and every point: Point {
+      if @lens.has(point) { earlier.lens.has(point) }
+    }
+}
+
+spec fn Search.has_cleared(self, cell: Cell) -> Bool {
+  @is_done() or every site: Site {
+    if cell.holds(site) { not @lens.has(site.point) }
+  }
+}
+
+spec fn Search.has_best_from(self, cell: Cell) -> Bool {
+  @best is some(best) and cell.holds(best.site)
+}
+
+// Whether `entry` is where the site enters the lens on a and b, and some setting is wider.
+pub spec fn Blocker.blocks(self, a: Point, b: Point) -> Bool {
+  entry_width(a, b, @site.point) == @entry and @entry.is_below(Ratio.of(relative_neighborhood))
+}
+
+// The widest lens that a blocker isn't inside.
+pub spec fn clearance(blocker: Blocker?) -> Ratio {
+  blocker?.entry else Ratio.of(relative_neighborhood)
 }

@@ -18,7 +18,7 @@ test "the grid finds the same blocker as a scan of every point" {
   root = grid.of(points)
   for a in points[..10] {
     for b in points {
-      expect first(root, a, b, :deepest)?.index == first_by_scan(points, a, b)
+      expect first(root, a, b, :deepest)?.site.index == first_by_scan(points, a, b)
     }
   }
 }
