@@ -3,10 +3,13 @@
 pub module
 
 import ./geometry/fractions { Ratio }
+import ./geometry/lens
 import ./geometry/plane
 import ./search/blockers { Blocker }
 import ./search/candidates
 import ./search/grid { Cell, Site }
+
+part proofs/neighbors
 
 // A point's coordinates run from -max_coordinate to max_coordinate. Make one with Point(x, y).
 pub type Point = plane.Point
@@ -47,6 +50,7 @@ BadPair is Shown {
 
 // The graphs of some points at every setting. A point is named by its index in `points`.
 pub type Skeleton { pub readonly points: List<Point>, root: Cell, gabriel_links: List<Link> }
+  claim @root.holds_exactly(@points)
 
 // Finds every link, and the last setting that has it.
 pub fn Skeleton.new(points: [Point]) -> Skeleton {
@@ -79,12 +83,30 @@ pub fn Skeleton.neighbors(self, setting: Setting) -> List<List<Size>> {
 // Says whether two points are linked at a setting, and if they aren't, which point is in the way.
 // That's the first to enter the region as it widens, and the lowest index if several tie.
 pub fn Skeleton.explain(self, a: Int, b: Int, setting: Setting) -> Verdict fails BadPair {
+  claim succeeds == (0 <= a < @points.size and 0 <= b < @points.size and a != b)
+  claim if succeeds {
+    (result is :linked(_)) == is_clear(@points, @points[a], @points[b], setting)
+  }
+
+  claim if succeeds and result is :linked(link) {
+    link.a == min(a, b)
+      and link.b == max(a, b)
+      and lasts_until(@points, @points[a], @points[b], link.last_setting)
+  }
+
+  claim if succeeds and result is :blocked(refusal) {
+    refusal.blocker < @points.size
+      and is_inside(@points[a], @points[b], setting, @points[refusal.blocker])
+      and lasts_until(@points, @points[a], @points[b], refusal.last_setting)
+  }
+
   from = @points.get(a) else fail :no_such_point(a)
   to = @points.get(b) else fail :no_such_point(b)
   if a == b { fail :same_point(a) }
 
   first = blockers.first(@root, from, to, :deepest)
   last = last_setting(first)
+  proof last_setting_is_exact(@root, @points, from, to, first, last)
   if first is some(blocker) and blocker.entry.is_below(Ratio.of(setting)) {
     return :blocked(Refusal { blocker: blocker.site.index, last_setting: last })
   }
@@ -107,6 +129,32 @@ fn links_from(root: Cell, site: Site) -> List<Link> {
 
 // The widest setting that has a link, given the first point to enter its lens.
 fn last_setting(first: Blocker?) -> Setting? {
+  claim every setting: Setting {
+    reaches(result, setting) == not blockers.clearance(first).is_below(Ratio.of(setting))
+  } by {
+    fractions.stays_below(blockers.clearance(first), Ratio.of(gabriel), Ratio.of(setting))
+  }
+
   blocker = first else return relative_neighborhood
   if blocker.entry.is_below(Ratio.of(gabriel)) { none } else { blocker.entry.setting() }
+}
+
+// The claims above are written in these terms.
+
+// Whether a point is strictly inside the region between a and b.
+pub spec fn is_inside(a: Point, b: Point, setting: Setting, point: Point) -> Bool {
+  lens.is_in_lens(a, b, Ratio.of(setting), point)
+}
+
+pub spec fn is_clear(points: [Point], a: Point, b: Point, setting: Setting) -> Bool {
+  every point in points { not is_inside(a, b, setting, point) }
+}
+
+// Whether the region between a and b is clear at every setting up to `last`, and at no other.
+pub spec fn lasts_until(points: [Point], a: Point, b: Point, last: Setting?) -> Bool {
+  every setting: Setting { is_clear(points, a, b, setting) == reaches(last, setting) }
+}
+
+spec fn reaches(last: Setting?, setting: Setting) -> Bool {
+  last is some(widest) and not setting.is_wider_than(widest)
 }

@@ -51,6 +51,10 @@ pub fn Setting.new(numerator: Int, denominator: Int) -> Setting fails SettingOut
 pub fn Ratio.setting(self) -> Setting {
   require is_supported(@numerator, @denominator)
   claim result.numerator * @denominator == @numerator * result.denominator
+  claim every other: Ratio { Ratio.of(result).is_below(other) == @is_below(other) } by {
+    stays_below(self, Ratio.of(result), other)
+    stays_below(Ratio.of(result), self, other)
+  }
 
   divisor = @numerator.gcd(@denominator)
   Setting { numerator: @numerator / divisor, denominator: @denominator / divisor }

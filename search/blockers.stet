@@ -21,12 +21,8 @@ type Search { a: Point, b: Point, goal: Goal, lens: Lens, best: Blocker? = none 
 // several that enter together, it's the one with the lowest index. With :any_in_circle, it may
 // instead be another point inside the circle.
 pub fn first(root: Cell, a: Point, b: Point, goal: Goal) -> Blocker? {
-  claim if result is some(blocker) { root.holds(blocker.site) and blocker.blocks(a, b) }
-  claim if goal is :deepest or not clearance(result).is_below(Ratio.of(gabriel)) {
-    every site: Site {
-      if root.holds(site) { not is_in_lens(a, b, clearance(result), site.point) }
-    }
-  }
+  claim settles(root, a, b, result)
+  claim if goal is :deepest { is_empty(root, a, b, clearance(result)) }
 
   var search = Search { a, b, goal, lens: Lens(a, b, Ratio.of(relative_neighborhood)) }
   search.visit(root)
@@ -112,4 +108,16 @@ pub spec fn Blocker.blocks(self, a: Point, b: Point) -> Bool {
 // The widest lens that a blocker isn't inside.
 pub spec fn clearance(blocker: Blocker?) -> Ratio {
   blocker?.entry else Ratio.of(relative_neighborhood)
+}
+
+// Whether a search's answer is enough to decide the link at every setting.
+pub spec fn settles(root: Cell, a: Point, b: Point, answer: Blocker?) -> Bool {
+  (if answer is some(blocker) { root.holds(blocker.site) and blocker.blocks(a, b) } else { true })
+    and (clearance(answer).is_below(Ratio.of(gabriel)) or is_empty(root, a, b, clearance(answer)))
+}
+
+spec fn is_empty(root: Cell, a: Point, b: Point, width: Ratio) -> Bool {
+  every site: Site {
+    if root.holds(site) { not is_in_lens(a, b, width, site.point) }
+  }
 }

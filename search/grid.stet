@@ -26,7 +26,7 @@ spec fn is_among(sites: [Site], parts: [Cell], site: Site) -> Bool {
 }
 
 pub spec fn Cell.holds_exactly(self, points: [Point]) -> Bool {
-  every site: Site {
+  points.size <= 1 << 56 and every site: Site {
     @holds(site) == (site.index < points.size and points[site.index] == site.point)
   }
 }
