@@ -13,26 +13,48 @@ const enough_screens = 32
 
 // The screens are the points whose shade is used. Any point will do as one.
 type Search { origin: Point, found: List<Site> = [], screens: List<Point> = [] }
+  claim every screen in @screens { @found.any(site => site.point == screen) }
 
 // Returns every site that's linked to the origin at some setting, and maybe some that aren't.
 pub fn around(root: Cell, origin: Point) -> List<Site> {
+  claim every site in result { root.holds(site) }
+  claim covers_cell(result, origin, root)
+
   var search = Search { origin }
   search.visit(root)
   search.found
 }
 
 fn Search.visit(edit self, cell: Cell) {
+  claim @follows(old self, cell) and covers_cell(@found, @origin, cell)
+
   if @screens.any(screen => shades_all(screen, @origin, cell.bounds)) { return }
-  for site in cell.sites.sorted_by(site => @origin.squared_distance(site.point)) { @consider(site) }
+  nearest_first = cell.sites.sorted_by(site => @origin.squared_distance(site.point))
+  for at, site in nearest_first {
+    invariant @follows(old self, cell)
+    invariant every i in 0..at { covers(@found, @origin, nearest_first[i]) }
+
+    @consider(site)
+  }
+
+  prove every site in cell.sites { covers(@found, @origin, site) }
 
   nearest = cell.nearest_part(@origin) else return
   @visit(cell.parts[nearest])
   for at, part in cell.parts {
+    invariant @follows(old self, cell)
+    invariant every site in cell.sites { covers(@found, @origin, site) }
+    invariant covers_cell(@found, @origin, cell.parts[nearest])
+    invariant every i in 0..at { covers_cell(@found, @origin, cell.parts[i]) }
+
     if at != nearest { @visit(part) }
   }
 }
 
 fn Search.consider(edit self, site: Site) {
+  claim @origin == old @origin and covers(@found, @origin, site)
+  claim @found == old @found or @found == old @found + [site]
+
   if @screens.any(screen => shades(screen, @origin, site.point)) { return }
   @found.push(site)
   if @screens.size < enough_screens and site.point != @origin { @screens.push_unique(site.point) }
@@ -42,7 +64,29 @@ fn shades(screen: Point, origin: Point, point: Point) -> Bool { screen.dot(origi
 
 // The shade is a half-plane, so it's enough to test the corner that's least deep in it.
 fn shades_all(screen: Point, origin: Point, bounds: Bounds) -> Bool {
+  claim every point: Point {
+    if result and bounds.has(point) { shades(screen, origin, point) }
+  }
+
   x = if origin.x > screen.x { bounds.high.x } else { bounds.low.x }
   y = if origin.y > screen.y { bounds.high.y } else { bounds.low.y }
   shades(screen, origin, Point { x, y })
+}
+
+// Whether a site was found, or is in the shade of one that was.
+pub spec fn covers(found: [Site], origin: Point, site: Site) -> Bool {
+  any other in found { other == site or shades(other.point, origin, site.point) }
+}
+
+pub spec fn covers_cell(found: [Site], origin: Point, cell: Cell) -> Bool {
+  every site: Site {
+    if cell.holds(site) { covers(found, origin, site) }
+  }
+}
+
+// Whether this is a later state of the same search, which has only added sites from the cell.
+spec fn Search.follows(self, earlier: Search, cell: Cell) -> Bool {
+  @origin == earlier.origin
+    and (every site in earlier.found { @found.has(site) })
+    and every site in @found { earlier.found.has(site) or cell.holds(site) }
 }
