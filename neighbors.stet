@@ -51,14 +51,28 @@ BadPair is Shown {
 // The graphs of some points at every setting. A point is named by its index in `points`.
 pub type Skeleton { pub readonly points: List<Point>, root: Cell, gabriel_links: List<Link> }
   claim @root.holds_exactly(@points)
+  claim every link in @gabriel_links { is_true_link(@points, link) }
+  claim every a in 0..@points.size { has_links_from(@points, @gabriel_links, a) }
 
 // Finds every link, and the last setting that has it.
 pub fn Skeleton.new(points: [Point]) -> Skeleton {
+  claim result.points == points
+
   root = grid.of(points)
   var links = List<Link>()
 
   // In the grid's order, each search reads mostly the same cells as the one before.
-  for site in root.all_sites() { links.append(links_from(root, site)) }
+  sites = root.all_sites()
+  for at, site in sites {
+    invariant every link in links { is_true_link(points, link) }
+    invariant every i in 0..at { has_links_from(points, links, sites[i].index) }
+
+    links.append(links_from(points, root, site.index))
+  }
+
+  prove every a, point in points { has_links_from(points, links, a) } by {
+    prove sites.has(Site { index: a, point })
+  }
 
   links.sort_by(link => (link.a, link.b))
   Skeleton { points, root, gabriel_links: links }
@@ -66,6 +80,9 @@ pub fn Skeleton.new(points: [Point]) -> Skeleton {
 
 // The graph at a setting. Each link is listed once, in order of a and then b.
 pub fn Skeleton.links(self, setting: Setting) -> List<Link> {
+  claim every link in result { is_true_link(@points, link) }
+  claim is_graph(@points, setting, result) by { survivors_are_the_graph(self, setting, result) }
+
   @gabriel_links.filter(link => not setting.is_wider_than(link.last_setting))
 }
 
@@ -118,13 +135,38 @@ pub fn Skeleton.explain(self, a: Int, b: Int, setting: Setting) -> Verdict fails
   })
 }
 
-// The links that join a site to those with higher indexes, at the narrowest setting.
-fn links_from(root: Cell, site: Site) -> List<Link> {
-  candidates.around(root, site.point).filter_map(other => {
-    if other.index <= site.index { return none }
-    last = try last_setting(blockers.first(root, site.point, other.point, :any_in_circle))
-    Link { a: site.index, b: other.index, last_setting: last }
-  })
+// The links that join a point to those with higher indexes, at the narrowest setting.
+fn links_from(points: [Point], root: Cell, a: Size) -> List<Link> {
+  proved require root.holds_exactly(points), a < points.size
+  claim every link in result { is_true_link(points, link) }
+  claim has_links_from(points, result, a)
+
+  var links = List<Link>()
+  others = candidates.around(root, points[a])
+  for at, other in others {
+    invariant every link in links { is_true_link(points, link) }
+    invariant every i in 0..at {
+      if others[i].index > a and is_clear(points, points[a], others[i].point, gabriel) {
+        has_link(links, a, others[i].index)
+      }
+    }
+
+    if other.index <= a { continue }
+    first = blockers.first(root, points[a], other.point, :any_in_circle)
+    last = last_setting(first)
+    proof last_setting_is_exact(root, points, points[a], other.point, first, last)
+    if last is some(setting) {
+      links.push(Link { a, b: other.index, last_setting: setting })
+    }
+  }
+
+  prove every b, point in points {
+    if is_clear(points, points[a], point, gabriel) { others.has(Site { index: b, point }) }
+  } by {
+    clear_site_is_candidate(root, points, points[a], others, Site { index: b, point })
+  }
+
+  links
 }
 
 // The widest setting that has a link, given the first point to enter its lens.
@@ -157,4 +199,29 @@ pub spec fn lasts_until(points: [Point], a: Point, b: Point, last: Setting?) -> 
 
 spec fn reaches(last: Setting?, setting: Setting) -> Bool {
   last is some(widest) and not setting.is_wider_than(widest)
+}
+
+// Whether a link joins two of the points, and has the right last setting.
+pub spec fn is_true_link(points: [Point], link: Link) -> Bool {
+  link.a < link.b < points.size
+    and lasts_until(points, points[link.a], points[link.b], link.last_setting)
+}
+
+pub spec fn has_link(links: [Link], a: Int, b: Int) -> Bool {
+  any link in links { link.a == a and link.b == b }
+}
+
+// Whether the pairs that are linked are exactly those whose regions are clear.
+pub spec fn is_graph(points: [Point], setting: Setting, links: [Link]) -> Bool {
+  every a in 0..points.size {
+    every b in a + 1..points.size {
+      has_link(links, a, b) == is_clear(points, points[a], points[b], setting)
+    }
+  }
+}
+
+spec fn has_links_from(points: [Point], links: [Link], a: Size) -> Bool {
+  every b in a + 1..points.size {
+    if is_clear(points, points[a], points[b], gabriel) { has_link(links, a, b) }
+  }
 }

@@ -43,3 +43,51 @@ proof fn last_setting_is_exact(
     first_decides(root, points, a, b, first, setting)
   }
 }
+
+proof fn clear_site_is_candidate(
+  root: Cell,
+  points: [Point],
+  origin: Point,
+  found: [Site],
+  site: Site,
+) {
+  require root.holds_exactly(points),
+    root.holds(site),
+    is_clear(points, origin, site.point, gabriel)
+  require candidates.covers_cell(found, origin, root), every other in found { root.holds(other) }
+  claim found.has(site)
+
+  prove every other in found { other.point.dot(origin, site.point) >= 0 } by {
+    candidates.shade_means_blocked(points[other.index], origin, site.point)
+  }
+}
+
+proof fn survivors_are_the_graph(skeleton: Skeleton, setting: Setting, survivors: [Link]) {
+  require every link in survivors {
+    skeleton.gabriel_links.has(link) and reaches(link.last_setting, setting)
+  }
+
+  require every link in skeleton.gabriel_links {
+    if reaches(link.last_setting, setting) { survivors.has(link) }
+  }
+
+  claim is_graph(skeleton.points, setting, survivors)
+
+  points = skeleton.points
+  prove every link in survivors { is_clear(points, points[link.a], points[link.b], setting) }
+  prove every a in 0..points.size {
+    every b in a + 1..points.size {
+      if is_clear(points, points[a], points[b], setting) { has_link(survivors, a, b) }
+    }
+  } by {
+    narrower_is_clear(points, points[a], points[b], gabriel, setting)
+    prove has_link(skeleton.gabriel_links, a, b)
+  }
+}
+
+proof fn narrower_is_clear(points: [Point], a: Point, b: Point, narrow: Setting, wide: Setting) {
+  require not narrow.is_wider_than(wide)
+  claim if is_clear(points, a, b, wide) { is_clear(points, a, b, narrow) }
+
+  lens.wider_lens_has_more(a, b, Ratio.of(narrow), Ratio.of(wide))
+}

@@ -4,6 +4,8 @@
 // line of sight: it's inside the circle of any link that ends there. The search works outward, and
 // skips each cell that's wholly in the shade of a point that it has passed.
 
+import ../geometry/fractions { Ratio, gabriel }
+import ../geometry/lens { is_in_lens }
 import ../geometry/plane { Bounds, Point }
 import ./grid { Cell, Site }
 
@@ -89,4 +91,8 @@ spec fn Search.follows(self, earlier: Search, cell: Cell) -> Bool {
   @origin == earlier.origin
     and (every site in earlier.found { @found.has(site) })
     and every site in @found { earlier.found.has(site) or cell.holds(site) }
+}
+
+pub proof fn shade_means_blocked(screen: Point, origin: Point, point: Point) {
+  claim shades(screen, origin, point) == is_in_lens(origin, point, Ratio.of(gabriel), screen)
 }
