@@ -1,0 +1,101 @@
+// The laws of SPEC.md, stated about what the package returns. This file is only here for its
+// proofs.
+
+import ./neighbors {
+  Point, Setting, Skeleton, gabriel, has_link, is_clear, is_inside, relative_neighborhood,
+}
+
+// The first three laws tie `is_inside` to the usual definitions, with none of the code's
+// arithmetic.
+
+spec fn squared_length(x: Int, y: Int) -> Int { x * x + y * y }
+
+spec fn squared_distance(a: Point, b: Point) -> Int { squared_length(a.x - b.x, a.y - b.y) }
+
+// How a point's squared distance from a disc's center compares with its squared radius: negative
+// inside, and 0 on the border. The center is setting/2 of the way from `end` to `other`, and `end`
+// is on the border. Lengths are multiplied by twice the denominator, to keep them whole.
+spec fn excess(end: Point, other: Point, setting: Setting, point: Point) -> Int {
+  radius_x = setting.numerator * (other.x - end.x)
+  radius_y = setting.numerator * (other.y - end.y)
+  offset_x = 2 * setting.denominator * (point.x - end.x) - radius_x
+  offset_y = 2 * setting.denominator * (point.y - end.y) - radius_y
+  squared_length(offset_x, offset_y) - squared_length(radius_x, radius_y)
+}
+
+pub proof fn region_is_two_open_discs(a: Point, b: Point, setting: Setting, point: Point) {
+  claim is_inside(a, b, setting, point)
+    == (excess(a, b, setting, point) < 0 and excess(b, a, setting, point) < 0)
+
+  excess_simplifies(a, b, setting, point)
+  excess_simplifies(b, a, setting, point)
+}
+
+pub proof fn narrowest_region_is_the_circle(a: Point, b: Point, point: Point) {
+  claim is_inside(a, b, gabriel, point)
+    == (squared_length(2 * point.x - a.x - b.x, 2 * point.y - a.y - b.y) < squared_distance(a, b))
+}
+
+pub proof fn widest_region_is_nearer_to_both(a: Point, b: Point, point: Point) {
+  claim is_inside(a, b, relative_neighborhood, point)
+    == (max(squared_distance(a, point), squared_distance(point, b)) < squared_distance(a, b))
+}
+
+pub proof fn border_never_blocks(skeleton: Skeleton, setting: Setting, a: Size, b: Size) {
+  require a < b < skeleton.points.size
+  require every point in skeleton.points {
+    excess(skeleton.points[a], skeleton.points[b], setting, point) >= 0
+      or excess(skeleton.points[b], skeleton.points[a], setting, point) >= 0
+  }
+
+  claim has_link(skeleton.links(setting), a, b)
+
+  points = skeleton.points
+  prove every point in points { not is_inside(points[a], points[b], setting, point) } by {
+    region_is_two_open_discs(points[a], points[b], setting, point)
+  }
+}
+
+pub proof fn widening_only_removes_links(skeleton: Skeleton, narrow: Setting, wide: Setting) {
+  require narrow.numerator * wide.denominator <= wide.numerator * narrow.denominator
+  claim every link in skeleton.links(wide) { skeleton.links(narrow).has(link) } by {
+    prove if narrow.is_wider_than(link.last_setting) { wide.is_wider_than(link.last_setting) }
+  }
+}
+
+// However the points are split into two sides, some link crosses from one to the other.
+pub proof fn graph_is_connected(
+  skeleton: Skeleton,
+  setting: Setting,
+  side: [Bool],
+  a: Size,
+  b: Size,
+) {
+  require side.size == skeleton.points.size, a < side.size, b < side.size, side[a] != side[b]
+  claim any link in skeleton.links(setting) { side[link.a] != side[link.b] }
+  decreases squared_distance(skeleton.points[a], skeleton.points[b])
+
+  // Either a and b are linked, or their blocker makes a closer pair with the one on its other side.
+  points = skeleton.points
+  (low, high) = (min(a, b), max(a, b))
+  if points.find_where(point => is_inside(points[low], points[high], relative_neighborhood, point))
+      is some(blocker) {
+    widest_region_is_nearer_to_both(points[low], points[high], points[blocker])
+    if side[blocker] == side[low] {
+      graph_is_connected(skeleton, setting, side, blocker, high)
+    } else {
+      graph_is_connected(skeleton, setting, side, low, blocker)
+    }
+  } else {
+    prove is_clear(points, points[low], points[high], relative_neighborhood)
+    prove has_link(skeleton.links(relative_neighborhood), low, high)
+    widening_only_removes_links(skeleton, setting, relative_neighborhood)
+  }
+}
+
+proof fn excess_simplifies(end: Point, other: Point, setting: Setting, point: Point) {
+  claim excess(end, other, setting, point)
+    == 4 * setting.denominator * (
+      end.squared_distance(point) * setting.denominator - setting.numerator * end.dot(point, other)
+    )
+}
