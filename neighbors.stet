@@ -2,6 +2,8 @@
 
 pub module
 
+must only panic explicitly
+
 import ./geometry/fractions { Ratio }
 import ./geometry/lens
 import ./geometry/plane
@@ -171,6 +173,10 @@ fn links_from(points: [Point], root: Cell, a: Size) -> List<Link> {
 
 // The widest setting that has a link, given the first point to enter its lens.
 fn last_setting(first: Blocker?) -> Setting? {
+  proved require if first is some(blocker) {
+    blocker.entry.is_below(Ratio.of(relative_neighborhood))
+  }
+
   claim every setting: Setting {
     reaches(result, setting) == not blockers.clearance(first).is_below(Ratio.of(setting))
   } by {

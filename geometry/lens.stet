@@ -44,6 +44,7 @@ pub type Lens { pub readonly width: Ratio, first: Disc, second: Disc }
 type Disc { end: Point, other_end: Point, center: Point }
 
 pub fn Lens.new(a: Point, b: Point, width: Ratio) -> Lens {
+  proved require width.numerator <= 2 * width.denominator
   claim result.width == width and result.joins(a, b)
 
   Lens { width, first: Disc(a, b, width), second: Disc(b, a, width) }
@@ -59,6 +60,8 @@ pub fn Lens.may_touch(self, bounds: Bounds) -> Bool {
 }
 
 fn Disc.new(end: Point, other_end: Point, width: Ratio) -> Disc {
+  proved require width.numerator <= 2 * width.denominator
+
   x = center_between(end.x, other_end.x, width)
   y = center_between(end.y, other_end.y, width)
   Disc { end, other_end, center: Point { x, y } }
@@ -66,6 +69,7 @@ fn Disc.new(end: Point, other_end: Point, width: Ratio) -> Disc {
 
 // The integer that's nearest to width/2 of the way from `from` to `to`.
 fn center_between(from: Coordinate, to: Coordinate, width: Ratio) -> Coordinate {
+  proved require width.numerator <= 2 * width.denominator
   claim is_center(from, to, width, result)
 
   scaled = i128(width.numerator) * (to - from) + width.denominator
