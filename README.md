@@ -1,3 +1,76 @@
 # neighbors
 
-Links points that have nothing between them.
+Links points that have nothing between them. Give it integer points, and it gives you their Gabriel
+graph, their relative-neighborhood graph or any graph in between (the lune-based beta-skeletons).
+For a pair that isn't linked, it names the point that's in the way. There's no number of neighbors
+to choose, so dense and sparse areas are both joined well.
+
+Two points are linked if no point is strictly inside the region between them. A *setting*, which is
+an exact fraction from 1 to 2, says how wide that region is:
+
+| Setting | The region |
+|-|-|
+| `gabriel`, or 1 | The circle that has the link as its diameter |
+| In between, such as `Setting(3, 2)` | The lens where two discs overlap, each that many times as wide as the link |
+| `relative_neighborhood`, or 2 | Everything nearer to both ends than they are to each other |
+
+## Using it
+Add this folder to your Stet program with `stet add PATH/TO/THIS/FOLDER geo/neighbors`.
+
+```stet
+import geo/neighbors { Point, Setting, Skeleton, gabriel }
+
+fn main() {
+  skeleton = Skeleton([Point(0, 0), Point(10, 0), Point(5, 6)])
+  for link in skeleton.links(gabriel) {
+    Console.print("{link.a}-{link.b} lasts up to {link.last_setting}")
+  }
+
+  if skeleton.explain(0, 1, Setting(3, 2)) is :blocked(refusal) {
+    Console.print("At 3/2, point {refusal.blocker} blocks 0-1")
+  }
+}
+```
+```text
+0-1 lasts up to 61/50
+0-2 lasts up to 2
+1-2 lasts up to 2
+At 3/2, point 2 blocks 0-1
+```
+
+| Call | What it does |
+|-|-|
+| `Point(x, y)` | Makes a point. It fails with `PointOutOfRange` beyond ±1,000,000,000. |
+| `Setting(numerator, denominator)` | Makes a setting. It fails with `SettingOutOfRange` unless that's from 1 to 2. Settings have `==`, `is_wider_than(other)` and `approximate()`, which is a float. |
+| `Skeleton(points)` | Does the work once, for all settings. Points are then named by their indexes. |
+| `skeleton.links(setting)` | The graph, as `Link { a, b, last_setting }` with `a < b`, in order. A link is there up to and including its `last_setting`, which is 2 if it never disappears. |
+| `skeleton.neighbors(setting)` | The same graph, as a sorted list of neighbors for each point. |
+| `skeleton.explain(a, b, setting)` | `:linked(Link)`, or `:blocked(Refusal { blocker, last_setting })`, whose `last_setting` is none if the pair is never linked. It fails with `BadPair` unless `a` and `b` are two different indexes of points. |
+
+demo/main.stet plans footpaths between villages, and demo/picture.stet prints an SVG of the three
+graphs side by side.
+
+## Speed
+Candidate links are tested against a grid that gets finer where the points crowd. A million
+scattered or clustered points take about 5 seconds and 200 MB. Many long links across a gap that's
+densely lined with points are slower, and the worst case is worse than linear: a hub inside a ring
+of 100,000 points takes about 13 seconds. bench/main.stet times these shapes and others.
+
+## What's proved
+For any points and any setting:
+- `links` has exactly the pairs with no point strictly inside their region, and `explain` agrees.
+- Widening the region only removes links.
+- The graph is connected: however you split the points in two, a link crosses the split.
+- A point on the region's border never blocks a link.
+- Every refusal names a point that's strictly inside the region.
+- Every `last_setting` is exact. The link is there at that setting and all narrower ones, and at no
+  wider one.
+- No arithmetic overflows, and no index is out of range.
+
+proved.stet states the main laws, and ties the region to its usual definition.
+
+## What's only tested
+That `links` is in order and lists each pair once, the lists from `neighbors`, which blocker is
+named when there are several, and that equal fractions make equal settings. The tests compare the
+package with a slow model, on ties, lines, circles, repeated points and extreme coordinates. The
+ranges of points, settings and indexes are checked on every call that takes them.
