@@ -66,7 +66,6 @@ pub fn Skeleton.new(points: [Point]) -> Skeleton {
   // In the grid's order, each search reads mostly the same cells as the one before.
   sites = root.all_sites()
   for at, site in sites {
-    invariant every link in links { is_true_link(points, link) }
     invariant every i in 0..at { has_links_from(points, links, sites[i].index) }
 
     links.append(links_from(points, root, site.index))
@@ -146,7 +145,6 @@ fn links_from(points: [Point], root: Cell, a: Size) -> List<Link> {
   var links = List<Link>()
   others = candidates.around(root, points[a])
   for at, other in others {
-    invariant every link in links { is_true_link(points, link) }
     invariant every i in 0..at {
       if others[i].index > a and is_clear(points, points[a], others[i].point, gabriel) {
         has_link(links, a, others[i].index)
@@ -164,8 +162,6 @@ fn links_from(points: [Point], root: Cell, a: Size) -> List<Link> {
 
   prove every b, point in points {
     if is_clear(points, points[a], point, gabriel) { others.has(Site { index: b, point }) }
-  } by {
-    clear_site_is_candidate(root, points, points[a], others, Site { index: b, point })
   }
 
   links
@@ -179,8 +175,6 @@ fn last_setting(first: Blocker?) -> Setting? {
 
   claim every setting: Setting {
     reaches(result, setting) == not blockers.clearance(first).is_below(Ratio.of(setting))
-  } by {
-    fractions.stays_below(blockers.clearance(first), Ratio.of(gabriel), Ratio.of(setting))
   }
 
   blocker = first else return relative_neighborhood

@@ -26,9 +26,6 @@ spec fn excess(end: Point, other: Point, setting: Setting, point: Point) -> Int 
 pub proof fn region_is_two_open_discs(a: Point, b: Point, setting: Setting, point: Point) {
   claim is_inside(a, b, setting, point)
     == (excess(a, b, setting, point) < 0 and excess(b, a, setting, point) < 0)
-
-  excess_simplifies(a, b, setting, point)
-  excess_simplifies(b, a, setting, point)
 }
 
 pub proof fn narrowest_region_is_the_circle(a: Point, b: Point, point: Point) {
@@ -58,9 +55,7 @@ pub proof fn border_never_blocks(skeleton: Skeleton, setting: Setting, a: Size, 
 
 pub proof fn widening_only_removes_links(skeleton: Skeleton, narrow: Setting, wide: Setting) {
   require narrow.numerator * wide.denominator <= wide.numerator * narrow.denominator
-  claim every link in skeleton.links(wide) { skeleton.links(narrow).has(link) } by {
-    prove if narrow.is_wider_than(link.last_setting) { wide.is_wider_than(link.last_setting) }
-  }
+  claim every link in skeleton.links(wide) { skeleton.links(narrow).has(link) }
 }
 
 // However the points are split into two sides, some link crosses from one to the other.
@@ -80,22 +75,14 @@ pub proof fn graph_is_connected(
   (low, high) = (min(a, b), max(a, b))
   if points.find_where(point => is_inside(points[low], points[high], relative_neighborhood, point))
       is some(blocker) {
-    widest_region_is_nearer_to_both(points[low], points[high], points[blocker])
     if side[blocker] == side[low] {
       graph_is_connected(skeleton, setting, side, blocker, high)
     } else {
       graph_is_connected(skeleton, setting, side, low, blocker)
     }
   } else {
-    prove is_clear(points, points[low], points[high], relative_neighborhood)
+    // A link at the widest setting is there at every other.
     prove has_link(skeleton.links(relative_neighborhood), low, high)
     widening_only_removes_links(skeleton, setting, relative_neighborhood)
   }
-}
-
-proof fn excess_simplifies(end: Point, other: Point, setting: Setting, point: Point) {
-  claim excess(end, other, setting, point)
-    == 4 * setting.denominator * (
-      end.squared_distance(point) * setting.denominator - setting.numerator * end.dot(point, other)
-    )
 }

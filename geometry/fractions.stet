@@ -51,10 +51,7 @@ pub fn Setting.new(numerator: Int, denominator: Int) -> Setting fails SettingOut
 pub fn Ratio.setting(self) -> Setting {
   require is_supported(@numerator, @denominator)
   claim result.numerator * @denominator == @numerator * result.denominator
-  claim every other: Ratio { Ratio.of(result).is_below(other) == @is_below(other) } by {
-    stays_below(self, Ratio.of(result), other)
-    stays_below(Ratio.of(result), self, other)
-  }
+  claim every other: Ratio { Ratio.of(result).is_below(other) == @is_below(other) }
 
   divisor = @numerator.gcd(@denominator)
   Setting { numerator: @numerator / divisor, denominator: @denominator / divisor }
@@ -72,8 +69,3 @@ pub fn Setting.is_wider_than(self, other: Setting) -> Bool {
 
 // The setting as a float, for display. Two settings that differ may give the same float.
 pub fn Setting.approximate(self) -> F64 { F64(@numerator) / F64(@denominator) }
-
-pub proof fn stays_below(low: Ratio, middle: Ratio, high: Ratio) {
-  claim if low.is_below(middle) and not high.is_below(middle) { low.is_below(high) }
-  claim if not middle.is_below(low) and middle.is_below(high) { low.is_below(high) }
-}

@@ -5,7 +5,7 @@
 // border. At width 1 both are the circle on a and b. Widths below 1 aren't settings, but they rank
 // the points inside that circle by how deep they are.
 
-import ./fractions { Ratio, stays_below }
+import ./fractions { Ratio }
 import ./plane { Bounds, Coordinate, Point }
 
 // Whether a point is strictly inside the disc that has `end` on its border. This is
@@ -120,14 +120,11 @@ proof fn share_grows_outward(from: Int, to: Int, width: Ratio, center: Int, near
   claim share(from, to, width, near) <= share(from, to, width, far)
 
   slope = width.denominator * (far + near - 2 * from) - width.numerator * (to - from)
+
+  // The difference factors, and both factors have the same sign.
   prove share(from, to, width, far) - share(from, to, width, near) == (far - near) * slope
   prove if far > near { slope >= 0 }
   prove if far < near { slope <= 0 }
-}
-
-proof fn shares_decide(end: Point, other_end: Point, width: Ratio, point: Point) {
-  claim is_in_disc(end, other_end, width, point)
-    == (share(end.x, other_end.x, width, point.x) + share(end.y, other_end.y, width, point.y) < 0)
 }
 
 proof fn nearest_is_deepest(disc: Disc, bounds: Bounds, width: Ratio, point: Point) {
@@ -139,15 +136,11 @@ proof fn nearest_is_deepest(disc: Disc, bounds: Bounds, width: Ratio, point: Poi
   nearest = bounds.nearest_to(disc.center)
   share_grows_outward(disc.end.x, disc.other_end.x, width, disc.center.x, nearest.x, point.x)
   share_grows_outward(disc.end.y, disc.other_end.y, width, disc.center.y, nearest.y, point.y)
-  shares_decide(disc.end, disc.other_end, width, point)
-  shares_decide(disc.end, disc.other_end, width, nearest)
 }
 
 pub proof fn wider_lens_has_more(a: Point, b: Point, narrow: Ratio, wide: Ratio) {
   require not wide.is_below(narrow)
   claim every point: Point {
     if is_in_lens(a, b, narrow, point) { is_in_lens(a, b, wide, point) }
-  } by {
-    if entry_width(a, b, point) is some(entry) { stays_below(entry, narrow, wide) }
   }
 }

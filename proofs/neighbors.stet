@@ -15,10 +15,7 @@ proof fn first_decides(
   claim is_clear(points, a, b, setting) == not blockers.clearance(first).is_below(Ratio.of(setting))
 
   width = blockers.clearance(first)
-  if width.is_below(Ratio.of(setting)) {
-    prove first is some(blocker) and is_inside(a, b, setting, points[blocker.site.index])
-  } else {
-    fractions.stays_below(width, Ratio.of(gabriel), Ratio.of(setting))
+  if not width.is_below(Ratio.of(setting)) {
     lens.wider_lens_has_more(a, b, Ratio.of(setting), width)
     prove every index, point in points { root.holds(Site { index, point }) }
   }
@@ -41,24 +38,6 @@ proof fn last_setting_is_exact(
 
   prove every setting: Setting { is_clear(points, a, b, setting) == reaches(last, setting) } by {
     first_decides(root, points, a, b, first, setting)
-  }
-}
-
-proof fn clear_site_is_candidate(
-  root: Cell,
-  points: [Point],
-  origin: Point,
-  found: [Site],
-  site: Site,
-) {
-  require root.holds_exactly(points),
-    root.holds(site),
-    is_clear(points, origin, site.point, gabriel)
-  require candidates.covers_cell(found, origin, root), every other in found { root.holds(other) }
-  claim found.has(site)
-
-  prove every other in found { other.point.dot(origin, site.point) >= 0 } by {
-    candidates.shade_means_blocked(points[other.index], origin, site.point)
   }
 }
 

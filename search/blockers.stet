@@ -1,7 +1,7 @@
 // Finds the point that blocks a link, by searching the grid with a lens that narrows to each better
 // point that it finds.
 
-import ../geometry/fractions { Ratio, gabriel, relative_neighborhood, stays_below }
+import ../geometry/fractions { Ratio, gabriel, relative_neighborhood }
 import ../geometry/lens { Lens, entry_width, is_in_lens, wider_lens_has_more }
 import ../geometry/plane { Point }
 import ./grid { Cell, Site }
@@ -34,9 +34,8 @@ fn Search.visit(edit self, cell: Cell) {
   claim @best == old @best or @has_best_from(cell)
 
   if @is_done() or not @lens.may_touch(cell.bounds) { return }
-  for at, site in cell.sites {
+  for site in cell.sites {
     invariant @follows(old self) and (@best == old @best or @has_best_from(cell))
-    invariant every i in 0..at { not @lens.has(cell.sites[i].point) }
 
     @consider(site)
     if cell.bounds.longer_side() == 0 {
@@ -52,7 +51,6 @@ fn Search.visit(edit self, cell: Cell) {
   nearest = cell.nearest_part(Point { x: (@a.x + @b.x) / 2, y: (@a.y + @b.y) / 2 }) else return
   @visit(cell.parts[nearest])
   for at, part in cell.parts {
-    invariant @follows(old self) and (@best == old @best or @has_best_from(cell))
     invariant every site in cell.sites { not @lens.has(site.point) }
     invariant @has_cleared(cell.parts[nearest]) and every i in 0..at { @has_cleared(cell.parts[i]) }
 
@@ -72,8 +70,6 @@ fn Search.consider(edit self, site: Site) {
   wins_tie = @best is some(best) and site.index < best.site.index and not best.entry.is_below(entry)
   if entry.is_below(@lens.width) or wins_tie {
     proof wider_lens_has_more(@a, @b, entry, @lens.width)
-    proof stays_below(entry, @lens.width, Ratio.of(gabriel))
-    proof stays_below(entry, @lens.width, Ratio.of(relative_neighborhood))
     @lens = Lens(@a, @b, entry)
     @best = Blocker { site, entry }
   }

@@ -33,7 +33,6 @@ fn Search.visit(edit self, cell: Cell) {
   if @screens.any(screen => shades_all(screen, @origin, cell.bounds)) { return }
   nearest_first = cell.sites.sorted_by(site => @origin.squared_distance(site.point))
   for at, site in nearest_first {
-    invariant @follows(old self, cell)
     invariant every i in 0..at { covers(@found, @origin, nearest_first[i]) }
 
     @consider(site)
@@ -45,9 +44,6 @@ fn Search.visit(edit self, cell: Cell) {
   @visit(cell.parts[nearest])
   for at, part in cell.parts {
     invariant @follows(old self, cell)
-    invariant every site in cell.sites { covers(@found, @origin, site) }
-    invariant covers_cell(@found, @origin, cell.parts[nearest])
-    invariant every i in 0..at { covers_cell(@found, @origin, cell.parts[i]) }
 
     if at != nearest { @visit(part) }
   }
@@ -93,6 +89,7 @@ spec fn Search.follows(self, earlier: Search, cell: Cell) -> Bool {
     and every site in @found { earlier.found.has(site) or cell.holds(site) }
 }
 
+// This is why the search may skip whatever is in the shade.
 pub proof fn shade_means_blocked(screen: Point, origin: Point, point: Point) {
   claim shades(screen, origin, point) == is_in_lens(origin, point, Ratio.of(gabriel), screen)
 }

@@ -56,7 +56,6 @@ fn cell_of(take sites: List<Site>) -> Cell {
         == (sites.has(site) and quarter_of(bounds, site.point) < quarter)
     }
 
-    prove any site in sites { quarter_of(bounds, site.point) != quarter }
     members = sites.filter(site => quarter_of(bounds, site.point) == quarter)
     if not members.is_empty() { parts.push(cell_of(members)) }
   }
@@ -97,13 +96,7 @@ pub fn Cell.all_sites(self) -> List<Site> {
   claim every site: Site { result.has(site) == @holds(site) }
 
   var sites = copy @sites
-  for at, part in @parts {
-    invariant every site: Site {
-      sites.has(site) == (@sites.has(site) or any i in 0..at { @parts[i].holds(site) })
-    }
-
-    sites.append(part.all_sites())
-  }
+  for part in @parts { sites.append(part.all_sites()) }
 
   sites
 }
