@@ -52,7 +52,7 @@ graphs side by side.
 
 ## Speed
 Candidate links are tested against a grid that gets finer where the points crowd. A million
-scattered or clustered points take about 5 seconds and 200 MB. Many long links across a gap that's
+scattered or clustered points take about 6 seconds and 200 MB. Many long links across a gap that's
 densely lined with points are slower, and the worst case is worse than linear: a hub inside a ring
 of 100,000 points takes about 13 seconds. bench/main.stet times these shapes and others.
 
