@@ -48,3 +48,19 @@ test "a link's region is empty, and a refusal names a point that's strictly insi
     }
   }
 }
+
+fn named_blocker(skeleton: Skeleton, a: Size, b: Size, setting: Setting) -> Size? {
+  if skeleton.explain(a, b, setting) is :blocked(refusal) { refusal.blocker } else { none }
+}
+
+test "the model's blocker is named when the points fill many cells, from either end" {
+  points = each(Layout.all).points(200, seed: 8)
+  width = each((1, 1), (2, 1))
+  setting = Setting(width.0, width.1)
+  skeleton = Skeleton(points)
+  for b in 1..points.size {
+    expected = model.blocker(points, b - 1, b, width)
+    expect named_blocker(skeleton, b - 1, b, setting) == expected
+    expect named_blocker(skeleton, b, b - 1, setting) == expected
+  }
+}

@@ -25,6 +25,42 @@ pub fn pairs(points: [Point], width: (Int, Int)) -> List<(Int, Int)> {
   linked
 }
 
+// The point that a refusal should name: of those inside the region, the first to enter it as it
+// widens, and the lowest index if several tie.
+pub fn blocker(points: [Point], a: Size, b: Size, width: (Int, Int)) -> Size? {
+  var named: Size? = none
+  for index, point in points {
+    if not is_inside(points[a], points[b], width, point) { continue }
+    if named is some(earlier) and not enters_before(points[a], points[b], point, points[earlier]) {
+      continue
+    }
+
+    named = index
+  }
+
+  named
+}
+
+// A point is in the region once it's in both discs, so it has to enter each of them before the
+// other point enters its second. Both points have to be inside the region at some width.
+fn enters_before(a: Point, b: Point, point: Point, other: Point) -> Bool {
+  own = [reach(a, b, point), reach(b, a, point)]
+  others = [reach(a, b, other), reach(b, a, other)]
+  own.all(early => others.any(late => early.0 * late.1 < late.0 * early.1))
+}
+
+// How far from `end` toward `other` a disc's center is when the point is on its border, as
+// (numerator, denominator). This is the law of cosines.
+fn reach(end: Point, other: Point, point: Point) -> (i128, i128) {
+  chord = squared_distance(end, point)
+  (chord, chord + squared_distance(end, other) - squared_distance(other, point))
+}
+
+fn squared_distance(a: Point, b: Point) -> i128 {
+  (x, y) = (i128(a.x - b.x), i128(a.y - b.y))
+  x * x + y * y
+}
+
 // Every length is multiplied by twice the denominator, which makes the center whole.
 fn is_in_disc(end: Point, other: Point, width: (Int, Int), point: Point) -> Bool {
   radius_x = product(width.0, other.x - end.x)
