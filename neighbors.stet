@@ -118,6 +118,10 @@ pub fn Skeleton.explain(self, a: Int, b: Int, setting: Setting) -> Verdict fails
       and lasts_until(@points, @points[a], @points[b], refusal.last_setting)
   }
 
+  claim if succeeds and result is :blocked(refusal) {
+    is_first_to_enter(@points, @points[a], @points[b], refusal.blocker)
+  }
+
   from = @points.get(a) else fail :no_such_point(a)
   to = @points.get(b) else fail :no_such_point(b)
   if a == b { fail :same_point(a) }
@@ -126,6 +130,7 @@ pub fn Skeleton.explain(self, a: Int, b: Int, setting: Setting) -> Verdict fails
   last = last_setting(first)
   proof last_setting_is_exact(@root, @points, from, to, first, last)
   if first is some(blocker) and blocker.entry.is_below(Ratio.of(setting)) {
+    proof first_enters_first(@root, @points, from, to, blocker)
     return :blocked(Refusal { blocker: blocker.site.index, last_setting: last })
   }
 
@@ -190,6 +195,14 @@ pub spec fn is_inside(a: Point, b: Point, setting: Setting, point: Point) -> Boo
 
 pub spec fn is_clear(points: [Point], a: Point, b: Point, setting: Setting) -> Bool {
   every point in points { not is_inside(a, b, setting, point) }
+}
+
+// Whether no point enters the widening region before the one at `first` does, and every point with
+// a lower index enters after it, if at all. The region starts at the midpoint of a and b.
+pub spec fn is_first_to_enter(points: [Point], a: Point, b: Point, first: Size) -> Bool {
+  first < points.size
+    and (every point in points { not lens.enters_before(a, b, point, points[first]) })
+    and every index in 0..first { lens.enters_before(a, b, points[first], points[index]) }
 }
 
 // Whether the region between a and b is clear at every setting up to `last`, and at no other.

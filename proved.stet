@@ -1,11 +1,13 @@
 // The laws of SPEC.md, stated about what the package returns. This file is only here for its
 // proofs.
 
+import ./geometry/fractions { Ratio }
+import ./geometry/lens
 import ./neighbors {
   Point, Setting, Skeleton, gabriel, has_link, is_clear, is_inside, relative_neighborhood,
 }
 
-// The first three laws tie `is_inside` to the usual definitions, with none of the code's
+// The first four laws tie `is_inside` to the usual definitions, with none of the code's
 // arithmetic.
 
 spec fn squared_length(x: Int, y: Int) -> Int { x * x + y * y }
@@ -13,14 +15,25 @@ spec fn squared_length(x: Int, y: Int) -> Int { x * x + y * y }
 spec fn squared_distance(a: Point, b: Point) -> Int { squared_length(a.x - b.x, a.y - b.y) }
 
 // How a point's squared distance from a disc's center compares with its squared radius: negative
-// inside, and 0 on the border. The center is setting/2 of the way from `end` to `other`, and `end`
+// inside, and 0 on the border. The center is width/2 of the way from `end` to `other`, and `end`
 // is on the border. Lengths are multiplied by twice the denominator, to keep them whole.
-spec fn excess(end: Point, other: Point, setting: Setting, point: Point) -> Int {
-  radius_x = setting.numerator * (other.x - end.x)
-  radius_y = setting.numerator * (other.y - end.y)
-  offset_x = 2 * setting.denominator * (point.x - end.x) - radius_x
-  offset_y = 2 * setting.denominator * (point.y - end.y) - radius_y
+spec fn excess_at(end: Point, other: Point, width: Ratio, point: Point) -> Int {
+  radius_x = width.numerator * (other.x - end.x)
+  radius_y = width.numerator * (other.y - end.y)
+  offset_x = 2 * width.denominator * (point.x - end.x) - radius_x
+  offset_y = 2 * width.denominator * (point.y - end.y) - radius_y
   squared_length(offset_x, offset_y) - squared_length(radius_x, radius_y)
+}
+
+spec fn excess(end: Point, other: Point, setting: Setting, point: Point) -> Int {
+  width = Ratio { numerator: setting.numerator, denominator: setting.denominator }
+  excess_at(end, other, width, point)
+}
+
+// This covers the widths below 1 too, which rank the blockers that are inside the circle.
+pub proof fn lens_is_two_open_discs(a: Point, b: Point, width: Ratio, point: Point) {
+  claim lens.is_in_lens(a, b, width, point)
+    == (excess_at(a, b, width, point) < 0 and excess_at(b, a, width, point) < 0)
 }
 
 pub proof fn region_is_two_open_discs(a: Point, b: Point, setting: Setting, point: Point) {
@@ -50,6 +63,25 @@ pub proof fn border_never_blocks(skeleton: Skeleton, setting: Setting, a: Size, 
   points = skeleton.points
   prove every point in points { not is_inside(points[a], points[b], setting, point) } by {
     region_is_two_open_discs(points[a], points[b], setting, point)
+  }
+}
+
+// A pair has one blocker, whatever the setting and whichever end is given first.
+pub proof fn blocker_is_always_the_same(
+  skeleton: Skeleton,
+  a: Size,
+  b: Size,
+  setting: Setting,
+  other_setting: Setting,
+) {
+  claim if skeleton.explain(a, b, setting) returns :blocked(one)
+      and skeleton.explain(a, b, other_setting) returns :blocked(other) {
+    one.blocker == other.blocker
+  }
+
+  claim if skeleton.explain(a, b, setting) returns :blocked(one)
+      and skeleton.explain(b, a, other_setting) returns :blocked(other) {
+    one.blocker == other.blocker
   }
 }
 

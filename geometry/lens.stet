@@ -18,11 +18,31 @@ pub spec fn is_in_lens(a: Point, b: Point, width: Ratio, point: Point) -> Bool {
   is_in_disc(a, b, width, point) and is_in_disc(b, a, width, point)
 }
 
+// The same two regions, with their borders.
+spec fn is_in_closed_disc(end: Point, other_end: Point, width: Ratio, point: Point) -> Bool {
+  end.squared_distance(point) * width.denominator <= width.numerator * end.dot(point, other_end)
+}
+
+pub spec fn is_in_closed_lens(a: Point, b: Point, width: Ratio, point: Point) -> Bool {
+  is_in_closed_disc(a, b, width, point) and is_in_closed_disc(b, a, width, point)
+}
+
+// Whether there's a width at which the lens has one point inside it, and not yet the other.
+pub spec fn enters_before(a: Point, b: Point, point: Point, other: Point) -> Bool {
+  any width: Ratio {
+    is_in_lens(a, b, width, point) and not is_in_lens(a, b, width, other)
+  }
+}
+
 // The width at which a point is on the border of the lens. It's inside at every greater width.
 // Returns none if the point is level with an end or beyond it, where no lens reaches.
 pub fn entry_width(a: Point, b: Point, point: Point) -> Ratio? {
   claim every width: Ratio {
     is_in_lens(a, b, width, point) == (result is some(entry) and entry.is_below(width))
+  }
+
+  claim every width: Ratio {
+    if result is some(entry) and not width.is_below(entry) { is_in_closed_lens(a, b, width, point) }
   }
 
   first = try disc_entry_width(a, b, point)
@@ -79,7 +99,7 @@ fn center_between(from: Coordinate, to: Coordinate, width: Ratio) -> Coordinate 
 fn Disc.touches(self, bounds: Bounds, width: Ratio) -> Bool {
   proved require @is_centered(width)
   claim every point: Point {
-    if bounds.has(point) and is_in_disc(@end, @other_end, width, point) { result }
+    if bounds.has(point) and is_in_closed_disc(@end, @other_end, width, point) { result }
   } by {
     nearest_is_deepest(self, bounds, width, point)
   }
@@ -90,12 +110,12 @@ fn Disc.touches(self, bounds: Bounds, width: Ratio) -> Bool {
 }
 
 pub spec fn Lens.has(self, point: Point) -> Bool {
-  is_in_disc(@first.end, @first.other_end, @width, point)
-    and is_in_disc(@second.end, @second.other_end, @width, point)
+  is_in_closed_disc(@first.end, @first.other_end, @width, point)
+    and is_in_closed_disc(@second.end, @second.other_end, @width, point)
 }
 
 pub spec fn Lens.joins(self, a: Point, b: Point) -> Bool {
-  every point: Point { @has(point) == is_in_lens(a, b, @width, point) }
+  every point: Point { @has(point) == is_in_closed_lens(a, b, @width, point) }
 }
 
 spec fn Disc.is_centered(self, width: Ratio) -> Bool {
@@ -130,8 +150,8 @@ proof fn share_grows_outward(from: Int, to: Int, width: Ratio, center: Int, near
 proof fn nearest_is_deepest(disc: Disc, bounds: Bounds, width: Ratio, point: Point) {
   require disc.is_centered(width),
     bounds.has(point),
-    is_in_disc(disc.end, disc.other_end, width, point)
-  claim is_in_disc(disc.end, disc.other_end, width, bounds.nearest_to(disc.center))
+    is_in_closed_disc(disc.end, disc.other_end, width, point)
+  claim is_in_closed_disc(disc.end, disc.other_end, width, bounds.nearest_to(disc.center))
 
   nearest = bounds.nearest_to(disc.center)
   share_grows_outward(disc.end.x, disc.other_end.x, width, disc.center.x, nearest.x, point.x)

@@ -41,6 +41,20 @@ proof fn last_setting_is_exact(
   }
 }
 
+proof fn first_enters_first(root: Cell, points: [Point], a: Point, b: Point, first: Blocker) {
+  require root.holds_exactly(points), root.holds(first.site), first.blocks(a, b)
+  require blockers.is_first(root, a, b, first)
+  claim is_first_to_enter(points, a, b, first.site.index)
+
+  prove every index, point in points {
+    not lens.enters_before(a, b, point, first.site.point)
+      and (index >= first.site.index or lens.enters_before(a, b, first.site.point, point))
+  } by {
+    prove root.holds(Site { index, point })
+    blockers.unbeaten_enters_first(a, b, first, Site { index, point })
+  }
+}
+
 proof fn survivors_are_the_graph(skeleton: Skeleton, setting: Setting, survivors: [Link]) {
   require every link in survivors {
     skeleton.gabriel_links.has(link) and reaches(link.last_setting, setting)

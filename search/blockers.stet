@@ -1,8 +1,8 @@
 // Finds the point that blocks a link, by searching the grid with a lens that narrows to each better
 // point that it finds.
 
-import ../geometry/fractions { Ratio, gabriel, relative_neighborhood }
-import ../geometry/lens { Lens, entry_width, is_in_lens, wider_lens_has_more }
+import ../geometry/fractions { Ratio, gabriel, order_is_transitive, relative_neighborhood }
+import ../geometry/lens { Lens, entry_width, enters_before, is_in_lens }
 import ../geometry/plane { Point }
 import ./grid { Cell, Site }
 
@@ -22,7 +22,7 @@ type Search { a: Point, b: Point, goal: Goal, lens: Lens, best: Blocker? = none 
 // instead be another point inside the circle.
 pub fn first(root: Cell, a: Point, b: Point, goal: Goal) -> Blocker? {
   claim settles(root, a, b, result)
-  claim if goal is :deepest { is_empty(root, a, b, clearance(result)) }
+  claim if goal is :deepest { is_first(root, a, b, result) }
 
   var search = Search { a, b, goal, lens: Lens(a, b, Ratio.of(relative_neighborhood)) }
   search.visit(root)
@@ -45,13 +45,13 @@ fn Search.visit(edit self, cell: Cell) {
     }
   }
 
-  prove every site in cell.sites { not @lens.has(site.point) }
+  prove every site in cell.sites { not @is_beaten_by(site) }
 
   // Points near the middle narrow the lens most, which rules out the most cells.
   nearest = cell.nearest_part(Point { x: (@a.x + @b.x) / 2, y: (@a.y + @b.y) / 2 }) else return
   @visit(cell.parts[nearest])
   for at, part in cell.parts {
-    invariant every site in cell.sites { not @lens.has(site.point) }
+    invariant every site in cell.sites { not @is_beaten_by(site) }
     invariant @has_cleared(cell.parts[nearest]) and every i in 0..at { @has_cleared(cell.parts[i]) }
 
     if at != nearest { @visit(part) }
@@ -63,13 +63,13 @@ fn Search.is_done(self) -> Bool {
 }
 
 fn Search.consider(edit self, site: Site) {
-  claim @follows(old self) and not @lens.has(site.point)
+  claim @follows(old self) and not @is_beaten_by(site)
   claim @best == old @best or @best?.site == site
 
   entry = entry_width(@a, @b, site.point) else return
   wins_tie = @best is some(best) and site.index < best.site.index and not best.entry.is_below(entry)
   if entry.is_below(@lens.width) or wins_tie {
-    proof wider_lens_has_more(@a, @b, entry, @lens.width)
+    proof beating_is_transitive(@a, @b, Blocker { site, entry }, @best)
     @lens = Lens(@a, @b, entry)
     @best = Blocker { site, entry }
   }
@@ -81,14 +81,16 @@ spec fn Search.follows(self, earlier: Search) -> Bool {
     and @b == earlier.b
     and @goal == earlier.goal
     and (@is_done() or not earlier.is_done())
-    and every point: Point {
-      if @lens.has(point) { earlier.lens.has(point) }
+    and every site: Site {
+      if @is_beaten_by(site) { earlier.is_beaten_by(site) }
     }
 }
 
+spec fn Search.is_beaten_by(self, site: Site) -> Bool { beats(@a, @b, site, @best) }
+
 spec fn Search.has_cleared(self, cell: Cell) -> Bool {
   @is_done() or every site: Site {
-    if cell.holds(site) { not @lens.has(site.point) }
+    if cell.holds(site) { not @is_beaten_by(site) }
   }
 }
 
@@ -109,11 +111,48 @@ pub spec fn clearance(blocker: Blocker?) -> Ratio {
 // Whether a search's answer is enough to decide the link at every setting.
 pub spec fn settles(root: Cell, a: Point, b: Point, answer: Blocker?) -> Bool {
   (if answer is some(blocker) { root.holds(blocker.site) and blocker.blocks(a, b) } else { true })
-    and (clearance(answer).is_below(Ratio.of(gabriel)) or is_empty(root, a, b, clearance(answer)))
+    and (clearance(answer).is_below(Ratio.of(gabriel)) or is_first(root, a, b, answer))
 }
 
-spec fn is_empty(root: Cell, a: Point, b: Point, width: Ratio) -> Bool {
+pub spec fn is_first(root: Cell, a: Point, b: Point, answer: Blocker?) -> Bool {
   every site: Site {
-    if root.holds(site) { not is_in_lens(a, b, width, site.point) }
+    if root.holds(site) { not beats(a, b, site, answer) }
+  }
+}
+
+// Whether a site enters the lens before an answer does, or with it and has a lower index.
+pub spec fn beats(a: Point, b: Point, site: Site, answer: Blocker?) -> Bool {
+  entry = entry_width(a, b, site.point) else return false
+  if answer is some(blocker) and site.index < blocker.site.index {
+    not blocker.entry.is_below(entry)
+  } else {
+    entry.is_below(clearance(answer))
+  }
+}
+
+proof fn beating_is_transitive(a: Point, b: Point, better: Blocker, worse: Blocker?) {
+  require entry_width(a, b, better.site.point) == better.entry, beats(a, b, better.site, worse)
+  claim every site: Site {
+    if beats(a, b, site, better) { beats(a, b, site, worse) }
+  } by {
+    if entry_width(a, b, site.point) is some(entry) {
+      order_is_transitive(entry, better.entry, clearance(worse))
+    }
+  }
+}
+
+// What it means for a site not to beat a blocker, in terms of the lens alone.
+pub proof fn unbeaten_enters_first(a: Point, b: Point, blocker: Blocker, site: Site) {
+  require blocker.blocks(a, b), not beats(a, b, site, blocker)
+  claim not enters_before(a, b, site.point, blocker.site.point)
+  claim if site.index < blocker.site.index { enters_before(a, b, blocker.site.point, site.point) }
+
+  entry = entry_width(a, b, site.point) else Ratio.of(relative_neighborhood)
+  prove not is_in_lens(a, b, entry, site.point)
+  prove if site.index < blocker.site.index { is_in_lens(a, b, entry, blocker.site.point) }
+  prove every width: Ratio {
+    if is_in_lens(a, b, width, site.point) { is_in_lens(a, b, width, blocker.site.point) }
+  } by {
+    order_is_transitive(blocker.entry, entry, width)
   }
 }

@@ -17,6 +17,13 @@ pub type Cell {
   claim every site: Site {
     if is_among(@sites, @parts, site) { @bounds.has(site.point) }
   }
+  claim is_rising(@sites)
+
+spec fn is_rising(sites: [Site]) -> Bool {
+  every j in 0..sites.size {
+    every i in 0..j { sites[i].index < sites[j].index }
+  }
+}
 
 // Whether a site is in this cell, at any depth.
 pub spec fn Cell.holds(self, site: Site) -> Bool { is_among(@sites, @parts, site) }
@@ -40,6 +47,7 @@ pub fn of(points: [Point]) -> Cell {
 
 // allow(deep-input): each level halves the longer side, so cells nest at most 32 deep.
 fn cell_of(take sites: List<Site>) -> Cell {
+  proved require is_rising(sites)
   claim every site: Site { result.holds(site) == (old sites).has(site) }
   claim terminates
   decreases sites.size
