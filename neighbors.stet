@@ -55,6 +55,7 @@ pub type Skeleton { pub readonly points: List<Point>, root: Cell, gabriel_links:
   claim @root.holds_exactly(@points)
   claim every link in @gabriel_links { is_true_link(@points, link) }
   claim every a in 0..@points.size { has_links_from(@points, @gabriel_links, a) }
+  claim is_in_order(@gabriel_links)
 
 // Finds every link, and the last setting that has it.
 pub fn Skeleton.new(points: [Point]) -> Skeleton {
@@ -65,8 +66,13 @@ pub fn Skeleton.new(points: [Point]) -> Skeleton {
 
   // In the grid's order, each search reads mostly the same cells as the one before.
   sites = root.all_sites()
+  prove sites.all_distinct(site => site.index)
   for at, site in sites {
     invariant every i in 0..at { has_links_from(points, links, sites[i].index) }
+    invariant has_each_pair_once(links)
+    invariant every link in links {
+      any i in 0..at { sites[i].index == link.a }
+    }
 
     links.append(links_from(points, root, site.index))
   }
@@ -83,6 +89,7 @@ pub fn Skeleton.new(points: [Point]) -> Skeleton {
 pub fn Skeleton.links(self, setting: Setting) -> List<Link> {
   claim every link in result { is_true_link(@points, link) }
   claim is_graph(@points, setting, result) by { survivors_are_the_graph(self, setting, result) }
+  claim is_in_order(result)
 
   @gabriel_links.filter(link => not setting.is_wider_than(link.last_setting))
 }
@@ -144,12 +151,19 @@ pub fn Skeleton.explain(self, a: Int, b: Int, setting: Setting) -> Verdict fails
 // The links that join a point to those with higher indexes, at the narrowest setting.
 fn links_from(points: [Point], root: Cell, a: Size) -> List<Link> {
   proved require root.holds_exactly(points), a < points.size
-  claim every link in result { is_true_link(points, link) }
+  claim every link in result { link.a == a and is_true_link(points, link) }
+  claim has_each_pair_once(result)
   claim has_links_from(points, result, a)
 
   var links = List<Link>()
   others = candidates.around(root, points[a])
+  prove others.all_distinct(site => site.index)
   for at, other in others {
+    invariant has_each_pair_once(links)
+    invariant every link in links {
+      any i in 0..at { others[i].index == link.b }
+    }
+
     invariant every i in 0..at {
       if others[i].index > a and is_clear(points, points[a], others[i].point, gabriel) {
         has_link(links, a, others[i].index)
@@ -232,6 +246,17 @@ pub spec fn is_graph(points: [Point], setting: Setting, links: [Link]) -> Bool {
     }
   }
 }
+
+// Whether the links are in strict order of a and then b, so that no pair is listed twice.
+pub spec fn is_in_order(links: [Link]) -> Bool {
+  every j in 0..links.size {
+    every i in 0..j {
+      links[i].a < links[j].a or (links[i].a == links[j].a and links[i].b < links[j].b)
+    }
+  }
+}
+
+spec fn has_each_pair_once(links: [Link]) -> Bool { links.all_distinct(link => (link.a, link.b)) }
 
 spec fn has_links_from(points: [Point], links: [Link], a: Size) -> Bool {
   every b in a + 1..points.size {

@@ -7,7 +7,7 @@
 import ../geometry/fractions { Ratio, gabriel }
 import ../geometry/lens { is_in_lens }
 import ../geometry/plane { Bounds, Point }
-import ./grid { Cell, Site }
+import ./grid { Cell, Site, has_no_repeats }
 
 // Candidates stop becoming screens at this many, or a point with very many links would test each
 // against all the others. Fewer screens can only mean more candidates, and never a lost link.
@@ -21,6 +21,7 @@ type Search { origin: Point, found: List<Site> = [], screens: List<Point> = [] }
 pub fn around(root: Cell, origin: Point) -> List<Site> {
   claim every site in result { root.holds(site) }
   claim covers_cell(result, origin, root)
+  claim has_no_repeats(result)
 
   var search = Search { origin }
   search.visit(root)
@@ -28,11 +29,17 @@ pub fn around(root: Cell, origin: Point) -> List<Site> {
 }
 
 fn Search.visit(edit self, cell: Cell) {
+  proved require has_no_repeats(@found), @has_none_from(cell)
   claim @follows(old self, cell) and covers_cell(@found, @origin, cell)
+  claim has_no_repeats(@found)
 
   if @screens.any(screen => shades_all(screen, @origin, cell.bounds)) { return }
   nearest_first = cell.sites.sorted_by(site => @origin.squared_distance(site.point))
+  prove has_no_repeats(nearest_first)
+  prove every site in nearest_first { cell.holds(site) }
   for at, site in nearest_first {
+    invariant has_no_repeats(@found)
+    invariant every i in at..nearest_first.size { not @found.has(nearest_first[i]) }
     invariant every i in 0..at { covers(@found, @origin, nearest_first[i]) }
 
     @consider(site)
@@ -44,6 +51,8 @@ fn Search.visit(edit self, cell: Cell) {
   @visit(cell.parts[nearest])
   for at, part in cell.parts {
     invariant @follows(old self, cell)
+    invariant has_no_repeats(@found)
+    invariant every i in at..cell.parts.size { i == nearest or @has_none_from(cell.parts[i]) }
 
     if at != nearest { @visit(part) }
   }
@@ -87,6 +96,10 @@ spec fn Search.follows(self, earlier: Search, cell: Cell) -> Bool {
   @origin == earlier.origin
     and (every site in earlier.found { @found.has(site) })
     and every site in @found { earlier.found.has(site) or cell.holds(site) }
+}
+
+spec fn Search.has_none_from(self, cell: Cell) -> Bool {
+  every site in @found { not cell.holds(site) }
 }
 
 // This is why the search may skip whatever is in the shade.

@@ -18,6 +18,8 @@ pub type Cell {
     if is_among(@sites, @parts, site) { @bounds.has(site.point) }
   }
   claim is_rising(@sites)
+  claim @sites.is_empty() or @parts.is_empty()
+  claim are_apart(@parts)
 
 spec fn is_rising(sites: [Site]) -> Bool {
   every j in 0..sites.size {
@@ -31,6 +33,17 @@ pub spec fn Cell.holds(self, site: Site) -> Bool { is_among(@sites, @parts, site
 spec fn is_among(sites: [Site], parts: [Cell], site: Site) -> Bool {
   sites.has(site) or any part in parts { is_among(part.sites, part.parts, site) }
 }
+
+// Whether no site is in two of the cells.
+spec fn are_apart(cells: [Cell]) -> Bool {
+  every j in 0..cells.size {
+    every i in 0..j {
+      every site: Site { not (cells[i].holds(site) and cells[j].holds(site)) }
+    }
+  }
+}
+
+pub spec fn has_no_repeats(sites: [Site]) -> Bool { sites.all_distinct(site => site) }
 
 pub spec fn Cell.holds_exactly(self, points: [Point]) -> Bool {
   points.size <= 1 << 56 and every site: Site {
@@ -63,6 +76,8 @@ fn cell_of(take sites: List<Site>) -> Cell {
       (any part in parts { part.holds(site) })
         == (sites.has(site) and quarter_of(bounds, site.point) < quarter)
     }
+
+    invariant are_apart(parts)
 
     members = sites.filter(site => quarter_of(bounds, site.point) == quarter)
     if not members.is_empty() { parts.push(cell_of(members)) }
@@ -102,9 +117,17 @@ pub fn Cell.nearest_part(self, point: Point) -> Size? {
 // Lists the sites cell by cell, so that those near each other mostly come together.
 pub fn Cell.all_sites(self) -> List<Site> {
   claim every site: Site { result.has(site) == @holds(site) }
+  claim has_no_repeats(result)
 
   var sites = copy @sites
-  for part in @parts { sites.append(part.all_sites()) }
+  for at, part in @parts {
+    invariant has_no_repeats(sites)
+    invariant every site: Site {
+      sites.has(site) == (@sites.has(site) or any i in 0..at { @parts[i].holds(site) })
+    }
+
+    sites.append(part.all_sites())
+  }
 
   sites
 }
