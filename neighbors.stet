@@ -96,8 +96,25 @@ pub fn Skeleton.links(self, setting: Setting) -> List<Link> {
 
 // The same graph, as a list of each point's neighbors in rising order.
 pub fn Skeleton.neighbors(self, setting: Setting) -> List<List<Size>> {
+  claim result.size == @points.size
+  claim every list in result { is_rising(list) }
+  claim every a, list in result {
+    every b: Size { list.has(b) == are_neighbors(@points, a, b, setting) }
+  }
+
+  links = @links(setting)
+  proof links_join_neighbors(@points, setting, links)
   var lists = List.filled(@points.size, List<Size>())
-  for link in @links(setting) {
+  for at, link in links {
+    invariant lists.size == @points.size
+    invariant every list in lists { is_rising(list) }
+    invariant every a, list in lists {
+      every b: Size { list.has(b) == joins(links[..at], a, b) }
+    }
+
+    // The links' order makes each new neighbor the highest so far, at both ends.
+    prove every b in lists[link.a] { b < link.b }
+    prove every a in lists[link.b] { a < link.a }
     lists[link.a].push(link.b)
     lists[link.b].push(link.a)
   }
@@ -214,6 +231,7 @@ pub spec fn is_clear(points: [Point], a: Point, b: Point, setting: Setting) -> B
 // Whether no point enters the widening region before the one at `first` does, and every point with
 // a lower index enters after it, if at all. The region starts at the midpoint of a and b.
 pub spec fn is_first_to_enter(points: [Point], a: Point, b: Point, first: Size) -> Bool {
+  opaque
   first < points.size
     and (every point in points { not lens.enters_before(a, b, point, points[first]) })
     and every index in 0..first { lens.enters_before(a, b, points[first], points[index]) }
@@ -254,6 +272,21 @@ pub spec fn is_in_order(links: [Link]) -> Bool {
       links[i].a < links[j].a or (links[i].a == links[j].a and links[i].b < links[j].b)
     }
   }
+}
+
+// Whether a and b are two of the points, and have a clear region between them.
+pub spec fn are_neighbors(points: [Point], a: Size, b: Size, setting: Setting) -> Bool {
+  a < points.size and b < points.size and a != b and is_clear(points, points[a], points[b], setting)
+}
+
+pub spec fn is_rising(indexes: [Size]) -> Bool {
+  every j in 0..indexes.size {
+    every i in 0..j { indexes[i] < indexes[j] }
+  }
+}
+
+spec fn joins(links: [Link], a: Int, b: Int) -> Bool {
+  has_link(links, a, b) or has_link(links, b, a)
 }
 
 spec fn has_each_pair_once(links: [Link]) -> Bool { links.all_distinct(link => (link.a, link.b)) }

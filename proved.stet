@@ -4,7 +4,8 @@
 import ./geometry/fractions { Ratio }
 import ./geometry/lens
 import ./neighbors {
-  Point, Setting, Skeleton, gabriel, has_link, is_clear, is_inside, relative_neighborhood,
+  Point, Setting, Skeleton, gabriel, has_link, is_clear, is_first_to_enter, is_inside,
+  relative_neighborhood,
 }
 
 // The first four laws tie `is_inside` to the usual definitions, with none of the code's
@@ -67,22 +68,28 @@ pub proof fn border_never_blocks(skeleton: Skeleton, setting: Setting, a: Size, 
 }
 
 // A pair has one blocker, whatever the setting and whichever end is given first.
-pub proof fn blocker_is_always_the_same(
+pub fn blocker_is_always_the_same(
   skeleton: Skeleton,
   a: Size,
   b: Size,
   setting: Setting,
   other_setting: Setting,
-) {
-  claim if skeleton.explain(a, b, setting) returns :blocked(one)
-      and skeleton.explain(a, b, other_setting) returns :blocked(other) {
-    one.blocker == other.blocker
-  }
+  is_reversed: Bool,
+) -> Bool {
+  claim if succeeds { result }
 
-  claim if skeleton.explain(a, b, setting) returns :blocked(one)
-      and skeleton.explain(b, a, other_setting) returns :blocked(other) {
-    one.blocker == other.blocker
-  }
+  (from, to) = if is_reversed { (b, a) } else { (a, b) }
+  :blocked(one) = skeleton.explain(a, b, setting) else return true
+  :blocked(other) = skeleton.explain(from, to, other_setting) else return true
+  spec points = skeleton.points
+  proof only_one_enters_first(points, points[a], points[b], one.blocker, other.blocker)
+  one.blocker == other.blocker
+}
+
+proof fn only_one_enters_first(points: [Point], a: Point, b: Point, one: Size, other: Size) {
+  require is_first_to_enter(points, a, b, one)
+  claim if is_first_to_enter(points, a, b, other) { one == other }
+  claim if is_first_to_enter(points, b, a, other) { one == other }
 }
 
 pub proof fn widening_only_removes_links(skeleton: Skeleton, narrow: Setting, wide: Setting) {

@@ -84,3 +84,12 @@ proof fn narrower_is_clear(points: [Point], a: Point, b: Point, narrow: Setting,
 
   lens.wider_lens_has_more(a, b, Ratio.of(narrow), Ratio.of(wide))
 }
+
+// A link names its lower end first, but the region is the same from either end.
+proof fn links_join_neighbors(points: [Point], setting: Setting, links: [Link]) {
+  require every link in links { link.a < link.b < points.size }
+  require is_graph(points, setting, links)
+  claim every a: Size {
+    every b: Size { joins(links, a, b) == are_neighbors(points, a, b, setting) }
+  }
+}
