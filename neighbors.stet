@@ -59,6 +59,8 @@ pub type Skeleton { pub readonly points: List<Point>, root: Cell, gabriel_links:
 
 // Finds every link, and the last setting that has it.
 pub fn Skeleton.new(points: [Point]) -> Skeleton {
+  claim terminates
+  claim never panics except ["deep recursion"]
   claim result.points == points
 
   root = grid.of(points)
@@ -87,6 +89,8 @@ pub fn Skeleton.new(points: [Point]) -> Skeleton {
 
 // The graph at a setting. Each link is listed once, in order of a and then b.
 pub fn Skeleton.links(self, setting: Setting) -> List<Link> {
+  claim terminates
+  claim never panics
   claim every link in result { is_true_link(@points, link) }
   claim is_graph(@points, setting, result) by { survivors_are_the_graph(self, setting, result) }
   claim is_in_order(result)
@@ -96,6 +100,8 @@ pub fn Skeleton.links(self, setting: Setting) -> List<Link> {
 
 // The same graph, as a list of each point's neighbors in rising order.
 pub fn Skeleton.neighbors(self, setting: Setting) -> List<List<Size>> {
+  claim terminates
+  claim never panics
   claim result.size == @points.size
   claim every list in result { is_rising(list) }
   claim every a, list in result {
@@ -125,6 +131,8 @@ pub fn Skeleton.neighbors(self, setting: Setting) -> List<List<Size>> {
 // Says whether two points are linked at a setting, and if they aren't, which point is in the way.
 // That's the first to enter the region as it widens, and the lowest index if several tie.
 pub fn Skeleton.explain(self, a: Int, b: Int, setting: Setting) -> Verdict fails BadPair {
+  claim terminates
+  claim never panics except ["deep recursion"]
   claim succeeds == (0 <= a < @points.size and 0 <= b < @points.size and a != b)
   claim if succeeds {
     (result is :linked(_)) == is_clear(@points, @points[a], @points[b], setting)
@@ -158,6 +166,7 @@ pub fn Skeleton.explain(self, a: Int, b: Int, setting: Setting) -> Verdict fails
     return :blocked(Refusal { blocker: blocker.site.index, last_setting: last })
   }
 
+  // `claim never panics` proves that there's a last setting here.
   :linked(Link {
     a: min(a, b),
     b: max(a, b),

@@ -38,6 +38,8 @@ fn is_supported(numerator: Int, denominator: Int) -> Bool {
 
 // Makes the setting numerator/denominator, which has to be from 1 to 2.
 pub fn Setting.new(numerator: Int, denominator: Int) -> Setting fails SettingOutOfRange {
+  claim terminates
+  claim never panics
   claim succeeds == (0 < denominator <= numerator <= 2 * denominator)
   claim if succeeds {
     result.numerator * denominator == numerator * result.denominator

@@ -21,6 +21,8 @@ PointOutOfRange is Shown {
 
 // Makes a point from numbers that haven't been checked.
 pub fn Point.new(x: Int, y: Int) -> Point fails PointOutOfRange {
+  claim terminates
+  claim never panics
   claim succeeds == (max(x, y) <= 1_000_000_000 and min(x, y) >= -1_000_000_000)
   claim if succeeds { result.x == x and result.y == y }
 
