@@ -20,6 +20,8 @@ pub type Cell {
   claim is_rising(@sites)
   claim @sites.is_empty() or @parts.is_empty()
   claim are_apart(@parts)
+  claim @parts.is_empty() or @bounds.longer_side() > 0
+  claim every part in @parts { 2 * part.bounds.longer_side() <= @bounds.longer_side() }
 
 spec fn is_rising(sites: [Site]) -> Bool {
   every j in 0..sites.size {
@@ -58,10 +60,11 @@ pub fn of(points: [Point]) -> Cell {
   cell_of(List.filled_by(points.size, index => Site { index, point: points[index] }))
 }
 
-// allow(deep-input): each level halves the longer side, so cells nest at most 32 deep.
+// allow(deep-input): `cells_are_shallow` proves that cells nest at most 32 deep.
 fn cell_of(take sites: List<Site>) -> Cell {
   proved require is_rising(sites)
   claim every site: Site { result.holds(site) == (old sites).has(site) }
+  claim is_tight(result.bounds, old sites)
   claim terminates
   decreases sites.size
 
@@ -78,6 +81,7 @@ fn cell_of(take sites: List<Site>) -> Cell {
     }
 
     invariant are_apart(parts)
+    invariant every part in parts { 2 * part.bounds.longer_side() <= bounds.longer_side() }
 
     members = sites.filter(site => quarter_of(bounds, site.point) == quarter)
     if not members.is_empty() { parts.push(cell_of(members)) }
@@ -88,17 +92,21 @@ fn cell_of(take sites: List<Site>) -> Cell {
 
 fn bounds_of(sites: [Site]) -> Bounds {
   claim every site in sites { result.has(site.point) }
-  claim if not sites.is_empty() {
-    sites.any(site => site.point.x == result.low.x)
-      and sites.any(site => site.point.x == result.high.x)
-      and sites.any(site => site.point.y == result.low.y)
-      and sites.any(site => site.point.y == result.high.y)
-  }
+  claim is_tight(result, sites)
 
   start = sites.first()?.point else Point { x: 0, y: 0 }  // With no sites, any bounds will do.
   var bounds = Bounds { low: start, high: start }
   for site in sites { bounds = bounds.including(site.point) }
   bounds
+}
+
+// Whether there's a site on each of the four edges, if there are any sites.
+spec fn is_tight(bounds: Bounds, sites: [Site]) -> Bool {
+  if sites.is_empty() { return true }
+  sites.any(site => site.point.x == bounds.low.x)
+    and sites.any(site => site.point.x == bounds.high.x)
+    and sites.any(site => site.point.y == bounds.low.y)
+    and sites.any(site => site.point.y == bounds.high.y)
 }
 
 // The quarters are square, so that a thin cell isn't cut into thinner ones.
@@ -130,4 +138,26 @@ pub fn Cell.all_sites(self) -> List<Site> {
   }
 
   sites
+}
+
+// Every recursion in the package goes down one level of cells with each call, so this bounds the
+// stack that it needs.
+pub proof fn cells_are_shallow(cell: Cell) {
+  claim nests_within(cell, 32)
+
+  small_cell_is_shallow(cell, 31)
+}
+
+spec fn nests_within(cell: Cell, levels: Int) -> Bool {
+  levels >= 1 and every part in cell.parts { nests_within(part, levels - 1) }
+}
+
+proof fn small_cell_is_shallow(cell: Cell, bits: Int) {
+  require 0 <= bits <= 31, cell.bounds.longer_side() < 1 << bits
+  claim nests_within(cell, bits + 1)
+  decreases bits
+
+  prove every part in cell.parts { nests_within(part, bits) } by {
+    small_cell_is_shallow(part, bits - 1)
+  }
 }

@@ -16,3 +16,9 @@ test "every point is in one cell, and only copies of a point crowd a cell" {
   expect is_well_formed(root)
   expect depth(root) <= 32
 }
+
+test "points that halve the gap at every step fill all 32 levels" {
+  offsets = List.filled(17, 0) + List.filled_by(31, level => 2_000_000_000 >> level)
+  points = offsets.map(offset => Point(offset - 1_000_000_000, 0))
+  expect depth(of(points)) == 32
+}
