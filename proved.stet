@@ -3,6 +3,7 @@
 
 import ./geometry/fractions { Ratio }
 import ./geometry/lens
+import ./geometry/lowest_terms { lowest_terms_are_unique }
 import ./neighbors {
   Point, Setting, Skeleton, gabriel, has_link, is_clear, is_first_to_enter, is_inside,
   relative_neighborhood,
@@ -123,5 +124,14 @@ pub proof fn graph_is_connected(
     // A link at the widest setting is there at every other.
     prove has_link(skeleton.links(relative_neighborhood), low, high)
     widening_only_removes_links(skeleton, setting, relative_neighborhood)
+  }
+}
+
+pub proof fn settings_compare_by_value(one: Setting, other: Setting) {
+  spec is_same_fraction = one.numerator * other.denominator == other.numerator * one.denominator
+  claim (one == other) == is_same_fraction
+
+  if is_same_fraction {
+    lowest_terms_are_unique(one.numerator, one.denominator, other.numerator, other.denominator)
   }
 }

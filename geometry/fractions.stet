@@ -1,5 +1,7 @@
 // Exact fractions that say how wide a link's empty region is.
 
+import ./lowest_terms { are_coprime, dividing_by_gcd_gives_lowest_terms }
+
 pub type Positive = Int where it > 0
 
 // Any positive fraction. It needn't be in lowest terms.
@@ -12,6 +14,7 @@ pub fn Ratio.is_below(self, other: Ratio) -> Bool {
 // A fraction from 1 to 2. It's kept in lowest terms, so that == compares its value.
 pub type Setting { pub readonly numerator: Int, pub readonly denominator: Int }
   where is_supported(numerator, denominator)
+  claim are_coprime(@numerator, @denominator)
 
 pub data SettingOutOfRange { numerator: Int, denominator: Int }
 
@@ -55,6 +58,7 @@ pub fn Ratio.setting(self) -> Setting {
   claim result.numerator * @denominator == @numerator * result.denominator
   claim every other: Ratio { Ratio.of(result).is_below(other) == @is_below(other) }
 
+  proof dividing_by_gcd_gives_lowest_terms(@numerator, @denominator)
   divisor = @numerator.gcd(@denominator)
   Setting { numerator: @numerator / divisor, denominator: @denominator / divisor }
 }
