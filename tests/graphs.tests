@@ -46,6 +46,27 @@ test "each layout has the model's graph" {
   expect_the_models_graph(each(Layout.all).points(70, seed: 5), each((1, 1), (13, 10), (2, 1)))
 }
 
+// The model is too slow for every pair of so many points, so this takes all the pairs of a few.
+test "a large set has the model's neighbors, and its links agree with them" {
+  layout = each(Layout.all)
+  count = if layout is :copies { 400 } else { 3000 }  // Every pair of those copies is linked.
+  points = layout.points(count, seed: 9)
+  skeleton = Skeleton(points)
+  for width in [(1, 1), (3, 2), (2, 1)] {
+    setting = Setting(width.0, width.1)
+    lists = skeleton.neighbors(setting)
+    for a in [0, 1, count / 2, count - 1] { expect lists[a] == model.neighbors(points, a, width) }
+
+    var listed = List<(Int, Int)>()
+    for a, list in lists {
+      listed.append(list.filter(b => b > a).map(b => (Int(a), Int(b))))
+    }
+
+    expect pairs(skeleton, setting) == listed
+    expect every at in 1..listed.size { listed[at - 1] < listed[at] }
+  }
+}
+
 type Small = Int where -5 <= it <= 5
 type Places = List<(Small, Small)> where it.size <= 80
 type Points = List<Point> where it.size <= 80

@@ -25,6 +25,16 @@ pub fn pairs(points: [Point], width: (Int, Int)) -> List<(Int, Int)> {
   linked
 }
 
+// Every point that's linked to a, in order.
+pub fn neighbors(points: [Point], a: Size, width: (Int, Int)) -> List<Size> {
+  var linked = List<Size>()
+  for b in 0..points.size {
+    if b != a and is_linked(points, a, b, width) { linked.push(b) }
+  }
+
+  linked
+}
+
 // The point that a refusal should name: of those inside the region, the first to enter it as it
 // widens, and the lowest index if several tie.
 pub fn blocker(points: [Point], a: Size, b: Size, width: (Int, Int)) -> Size? {
