@@ -1,0 +1,11 @@
+test "a point and each failure say what they hold" {
+  expect "{Point(3, -4)}" == "(3, -4)"
+  expect "{BadPair.no_such_point(7)}" == "there is no point 7"
+  expect "{BadPair.same_point(2)}" == "point 2 can't be linked to itself"
+
+  point = ("{Point(5, -1_000_000_001)}") catch problem { "{problem}" }
+  expect point == "(5, -1000000001) has a coordinate that isn't between -1000000000 and 1000000000"
+
+  setting = ("{Setting(5, 2)}") catch problem { "{problem}" }
+  expect setting == "the setting 5/2 isn't between 1 and 2"
+}
