@@ -73,11 +73,21 @@ fn squared_distance(a: Point, b: Point) -> i128 {
 
 // Every length is multiplied by twice the denominator, which makes the center whole.
 fn is_in_disc(end: Point, other: Point, width: (Int, Int), point: Point) -> Bool {
+  if width.0 <= 1000 { return is_in_disc_by_i128(end, other, width, point) }
   radius_x = product(width.0, other.x - end.x)
   radius_y = product(width.0, other.y - end.y)
   offset_x = product(width.1, 2 * (point.x - end.x)).sub(radius_x)
   offset_y = product(width.1, 2 * (point.y - end.y)).sub(radius_y)
   squared_length(offset_x, offset_y).compare(squared_length(radius_x, radius_y)) < 0
+}
+
+// The same sums, for a width whose terms are small. Big integers make large sets slow to check.
+fn is_in_disc_by_i128(end: Point, other: Point, width: (Int, Int), point: Point) -> Bool {
+  radius_x = i128(width.0 * (other.x - end.x))
+  radius_y = i128(width.0 * (other.y - end.y))
+  offset_x = i128(width.1 * 2 * (point.x - end.x)) - radius_x
+  offset_y = i128(width.1 * 2 * (point.y - end.y)) - radius_y
+  offset_x * offset_x + offset_y * offset_y < radius_x * radius_x + radius_y * radius_y
 }
 
 fn product(a: Int, b: Int) -> Integer { Integer.from_int(a).mul(Integer.from_int(b)) }
