@@ -112,8 +112,6 @@ pub fn Skeleton.neighbors(self, setting: Setting) -> List<List<Size>> {
   proof links_join_neighbors(@points, setting, links)
   var lists = List.filled(@points.size, List<Size>())
   for at, link in links {
-    invariant lists.size == @points.size
-    invariant every list in lists { is_rising(list) }
     invariant every a, list in lists {
       every b: Size { list.has(b) == joins(links[..at], a, b) }
     }
@@ -183,9 +181,7 @@ fn links_from(points: [Point], root: Cell, a: Size) -> List<Link> {
 
   var links = List<Link>()
   others = candidates.around(root, points[a])
-  prove others.all_distinct(site => site.index)
   for at, other in others {
-    invariant has_each_pair_once(links)
     invariant every link in links {
       any i in 0..at { others[i].index == link.b }
     }

@@ -121,8 +121,9 @@ pub proof fn graph_is_connected(
       graph_is_connected(skeleton, setting, side, low, blocker)
     }
   } else {
-    // A link at the widest setting is there at every other.
     prove has_link(skeleton.links(relative_neighborhood), low, high)
+
+    // A link at the widest setting is there at every other.
     widening_only_removes_links(skeleton, setting, relative_neighborhood)
   }
 }

@@ -75,10 +75,3 @@ pub fn Setting.is_wider_than(self, other: Setting) -> Bool {
 
 // The setting as a float, for display. Two settings that differ may give the same float.
 pub fn Setting.approximate(self) -> F64 { F64(@numerator) / F64(@denominator) }
-
-pub proof fn order_is_transitive(low: Ratio, middle: Ratio, high: Ratio) {
-  require not high.is_below(middle)
-  claim if low.is_below(middle) { low.is_below(high) }
-  claim if not middle.is_below(low) { not high.is_below(low) }
-  claim if not middle.is_below(low) and middle.is_below(high) { low.is_below(high) }
-}

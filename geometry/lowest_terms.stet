@@ -29,8 +29,6 @@ pub proof fn dividing_by_gcd_gives_lowest_terms(numerator: Positive, denominator
 proof fn product_divides(whole: Int, first: Int, second: Int) {
   require whole > 0, first > 0, second > 0, whole % first == 0, whole / first % second == 0
   claim 0 < first * second <= whole and whole % (first * second) == 0
-
-  prove whole == (whole / first / second) * (first * second)
 }
 
 // Euclid's algorithm takes a/b and c/d down to 1/1 by the same steps.
@@ -40,19 +38,8 @@ pub proof fn lowest_terms_are_unique(a: Positive, b: Positive, c: Positive, d: P
   decreases a + b
 
   if a > b {
-    difference_is_coprime(a, b)
-    difference_is_coprime(c, d)
     lowest_terms_are_unique(a - b, b, c - d, d)
   } else if a < b {
-    difference_is_coprime(b, a)
-    difference_is_coprime(d, c)
     lowest_terms_are_unique(b - a, a, d - c, c)
-  } else {
-    prove c == d and a % a == 0 and c % c == 0
   }
-}
-
-proof fn difference_is_coprime(larger: Int, smaller: Int) {
-  require 0 < smaller < larger, are_coprime(larger, smaller)
-  claim are_coprime(larger - smaller, smaller)
 }

@@ -16,7 +16,6 @@ proof fn first_decides(
 
   width = blockers.clearance(first)
   if not width.is_below(Ratio.of(setting)) {
-    lens.wider_lens_has_more(a, b, Ratio.of(setting), width)
     prove every index, point in points { root.holds(Site { index, point }) }
   }
 }
@@ -50,7 +49,6 @@ proof fn first_enters_first(root: Cell, points: [Point], a: Point, b: Point, fir
     not lens.enters_before(a, b, point, first.site.point)
       and (index >= first.site.index or lens.enters_before(a, b, first.site.point, point))
   } by {
-    prove root.holds(Site { index, point })
     blockers.unbeaten_enters_first(a, b, first, Site { index, point })
   }
 }

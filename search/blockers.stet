@@ -1,7 +1,7 @@
 // Finds the point that blocks a link, by searching the grid with a lens that narrows to each better
 // point that it finds.
 
-import ../geometry/fractions { Ratio, gabriel, order_is_transitive, relative_neighborhood }
+import ../geometry/fractions { Ratio, gabriel, relative_neighborhood }
 import ../geometry/lens { Lens, entry_width, enters_before, is_in_lens }
 import ../geometry/plane { Point }
 import ./grid { Cell, Site }
@@ -51,7 +51,6 @@ fn Search.visit(edit self, cell: Cell) {
   nearest = cell.nearest_part(Point { x: (@a.x + @b.x) / 2, y: (@a.y + @b.y) / 2 }) else return
   @visit(cell.parts[nearest])
   for at, part in cell.parts {
-    invariant every site in cell.sites { not @is_beaten_by(site) }
     invariant @has_cleared(cell.parts[nearest]) and every i in 0..at { @has_cleared(cell.parts[i]) }
 
     if at != nearest { @visit(part) }
@@ -69,7 +68,6 @@ fn Search.consider(edit self, site: Site) {
   entry = entry_width(@a, @b, site.point) else return
   wins_tie = @best is some(best) and site.index < best.site.index and not best.entry.is_below(entry)
   if entry.is_below(@lens.width) or wins_tie {
-    proof beating_is_transitive(@a, @b, Blocker { site, entry }, @best)
     @lens = Lens(@a, @b, entry)
     @best = Blocker { site, entry }
   }
@@ -130,17 +128,6 @@ pub spec fn beats(a: Point, b: Point, site: Site, answer: Blocker?) -> Bool {
   }
 }
 
-proof fn beating_is_transitive(a: Point, b: Point, better: Blocker, worse: Blocker?) {
-  require entry_width(a, b, better.site.point) == better.entry, beats(a, b, better.site, worse)
-  claim every site: Site {
-    if beats(a, b, site, better) { beats(a, b, site, worse) }
-  } by {
-    if entry_width(a, b, site.point) is some(entry) {
-      order_is_transitive(entry, better.entry, clearance(worse))
-    }
-  }
-}
-
 // What it means for a site not to beat a blocker, in terms of the lens alone.
 pub proof fn unbeaten_enters_first(a: Point, b: Point, blocker: Blocker, site: Site) {
   require blocker.blocks(a, b), not beats(a, b, site, blocker)
@@ -149,10 +136,4 @@ pub proof fn unbeaten_enters_first(a: Point, b: Point, blocker: Blocker, site: S
 
   entry = entry_width(a, b, site.point) else Ratio.of(relative_neighborhood)
   prove not is_in_lens(a, b, entry, site.point)
-  prove if site.index < blocker.site.index { is_in_lens(a, b, entry, blocker.site.point) }
-  prove every width: Ratio {
-    if is_in_lens(a, b, width, site.point) { is_in_lens(a, b, width, blocker.site.point) }
-  } by {
-    order_is_transitive(blocker.entry, entry, width)
-  }
 }

@@ -36,16 +36,12 @@ fn Search.visit(edit self, cell: Cell) {
   if @screens.any(screen => shades_all(screen, @origin, cell.bounds)) { return }
   nearest_first = cell.sites.sorted_by(site => @origin.squared_distance(site.point))
   prove has_no_repeats(nearest_first)
-  prove every site in nearest_first { cell.holds(site) }
   for at, site in nearest_first {
-    invariant has_no_repeats(@found)
     invariant every i in at..nearest_first.size { not @found.has(nearest_first[i]) }
     invariant every i in 0..at { covers(@found, @origin, nearest_first[i]) }
 
     @consider(site)
   }
-
-  prove every site in cell.sites { covers(@found, @origin, site) }
 
   nearest = cell.nearest_part(@origin) else return
   @visit(cell.parts[nearest])

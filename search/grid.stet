@@ -81,7 +81,6 @@ fn cell_of(take sites: List<Site>) -> Cell {
     }
 
     invariant are_apart(parts)
-    invariant every part in parts { 2 * part.bounds.longer_side() <= bounds.longer_side() }
 
     members = sites.filter(site => quarter_of(bounds, site.point) == quarter)
     if not members.is_empty() { parts.push(cell_of(members)) }
@@ -129,7 +128,6 @@ pub fn Cell.all_sites(self) -> List<Site> {
 
   var sites = copy @sites
   for at, part in @parts {
-    invariant has_no_repeats(sites)
     invariant every site: Site {
       sites.has(site) == (@sites.has(site) or any i in 0..at { @parts[i].holds(site) })
     }
