@@ -12,8 +12,10 @@
 4. A point exactly on the region's border never blocks a link.
 5. When a link is refused, I'm told a point that's strictly inside its region.
 6. The setting recorded for a link is exact: the link is there at that setting, and gone at every wider one.
+7. Of several blockers, I'm told the first to enter the region as it widens from the link's midpoint, and the lowest index if they tie. So a pair's blocker is the same at every setting, and from either end.
+8. `links` and `neighbors` give me the same graph, in order and with nothing listed twice.
+9. Every call with valid arguments gives me an answer, if there's memory and stack for it.
 
 ## Other rules
-- Of several blockers, a refusal names the first to enter the region as it widens from the link's midpoint, and the lowest index if they tie. So a pair's blocker is the same at every setting.
-- A setting's numerator and denominator both have to be positive, and they're kept in lowest terms.
+- A setting's numerator and denominator both have to be positive.
 - No points, or one, make a graph with no links.

@@ -58,19 +58,33 @@ of 100,000 points takes about 13 seconds. bench/main.stet times these shapes and
 
 ## What's proved
 For any points and any setting:
-- `links` has exactly the pairs with no point strictly inside their region, and `explain` agrees.
+- `links` has exactly the pairs with no point strictly inside their region, each once and in order,
+  and `explain` agrees.
+- `neighbors` gives each point exactly the others that it's linked to, each once and in rising order.
 - Widening the region only removes links.
 - The graph is connected: however you split the points in two, a link crosses the split.
 - A point on the region's border never blocks a link.
-- Every refusal names a point that's strictly inside the region.
+- Every refusal names a point that's strictly inside the region. It's the first to enter as the
+  region widens from the link's midpoint, and the lowest index if several tie. So a pair has the
+  same blocker at every setting that refuses it, whichever end you give first.
 - Every `last_setting` is exact. The link is there at that setting and all narrower ones, and at no
   wider one.
-- No arithmetic overflows, and no index is out of range.
+- Settings are in lowest terms, and two are `==` exactly when their fractions are equal.
+- `Point`, `Setting` and `explain` fail just when their arguments are outside the ranges above, and
+  the other calls can't fail.
+- All six calls in the table come to an end, and none panics, overflows or reads out of range,
+  unless it runs out of memory or stack.
 
 proved.stet states the main laws, and ties the region to its usual definition.
 
+The proofs set no limit on time or memory, and k copies of one point make k(k-1)/2 links. Nor do
+they show that the stack has room for `Skeleton(points)` and `explain`, which recurse once for each
+level of the grid. The grid is proved to have at most 32 levels.
+
 ## What's only tested
-That `links` is in order and lists each pair once, the lists from `neighbors`, which blocker is
-named when there are several, and that equal fractions make equal settings. The tests compare the
-package with a slow model, on ties, lines, circles, repeated points and extreme coordinates. The
-ranges of points, settings and indexes are checked on every call that takes them.
+The numbers that a failure carries, how points, settings and failures are printed, `approximate()`,
+and that the grid leaves each point with few candidate links. The times above were measured by hand.
+
+The tests also compare the graphs and blockers with a slow model, on ties, lines, circles, repeated
+points and extreme coordinates. They take every pair of up to 80 points, and some of the pairs of up
+to 3,000. test/large.stet checks every link of a lattice of 90,000.
