@@ -24,6 +24,17 @@ pub fn Layout.points(self, count: Size, seed: Int) -> List<Point> {
   })
 }
 
+// Points at even steps around a circle.
+pub fn ring(center: Point, radius: Int, count: Size) -> List<Point> {
+  List.filled_by(count, step => {
+    angle = tau * F64(step) / F64(count)
+    Point {
+      x: center.x + rounded(F64(radius) * angle.cos()),
+      y: center.y + rounded(F64(radius) * angle.sin()),
+    }
+  })
+}
+
 fn Layout.draw(self, edit rng: random.Rng) -> (Int, Int) {
   match self {
     :scattered => (within(edit rng, limit), within(edit rng, limit))
