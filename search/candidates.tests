@@ -17,3 +17,26 @@ test "a point has few candidates in a field of wheels, whose hubs have 100 links
   root = grid.of(points)
   expect points.sum(point => around(root, point).size) < 12 * points.size
 }
+
+type Offset = Int where -100_000_000 <= it <= 100_000_000
+type Hundreds = Int where 0 <= it <= 30
+
+test "a ring of any size hides nearly all that's outside it from a point inside" (
+  x: Offset,
+  y: Offset,
+  hundreds: Hundreds,
+  is_centered: Bool,
+  seed: Int,
+) {
+  origin = Point { x, y }
+  rim = ring(
+    if is_centered { origin } else { Point(x + 3000, y - 700) },
+    10_000_000,
+    8 + 100 * hundreds,
+  )
+  crowd = Layout.scattered.points(3000, seed)
+  found = around(grid.of(rim + crowd), origin)
+
+  // Some of the crowd may come up before the part of the ring that hides them.
+  expect found.count(site => site.index >= rim.size) <= 50 + rim.size / 10
+}
