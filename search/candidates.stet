@@ -9,10 +9,6 @@ import ../geometry/lens { is_in_lens }
 import ../geometry/plane { Bounds, Point }
 import ./grid { Cell, Site, has_no_repeats }
 
-// Candidates stop becoming screens at this many, or a point with very many links would test each
-// against all the others. Fewer screens can only mean more candidates, and never a lost link.
-const enough_screens = 32
-
 // The screens are the points whose shade is used. Any point will do as one.
 type Search { origin: Point, found: List<Site> = [], screens: List<Point> = [] }
   claim every screen in @screens { @found.any(site => site.point == screen) }
@@ -60,8 +56,15 @@ fn Search.consider(edit self, site: Site) {
 
   if @screens.any(screen => shades(screen, @origin, site.point)) { return }
   @found.push(site)
-  if @screens.size < enough_screens and site.point != @origin { @screens.push_unique(site.point) }
+  if @screens.size < screen_limit(@found.size) and site.point != @origin {
+    @screens.push_unique(site.point)
+  }
 }
+
+// If every candidate became a screen, a point with very many links would test each against all the
+// others. But the limit has to keep growing, or screens that all lay to one side would leave the
+// other side unshaded for good. Fewer screens can only mean more candidates, and never a lost link.
+fn screen_limit(candidates: Size) -> Int { 32 * candidates.isqrt() }
 
 fn shades(screen: Point, origin: Point, point: Point) -> Bool { screen.dot(origin, point) < 0 }
 
