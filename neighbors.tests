@@ -9,3 +9,8 @@ test "a point and each failure say what they hold" {
   setting = ("{Setting(5, 2)}") catch problem { "{problem}" }
   expect setting == "the setting 5/2 isn't between 1 and 2"
 }
+
+test "-3/-2 is refused for its denominator, since its value is in range" {
+  message = ("{Setting(-3, -2)}") catch problem { "{problem}" }
+  expect message == "the setting -3/-2 needs a positive denominator"
+}
