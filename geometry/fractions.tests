@@ -19,3 +19,11 @@ test "settings that are too close for floats are still told apart" {
 
 expect "{Setting(6, 4)} {gabriel}" == "3/2 1"
 expect Setting(5, 4).approximate() == 1.25
+
+test "a refusal's reason is true of the numbers that were given" {
+  (numerator, denominator) = (each(-7..=7), each(-3..=3))
+  message = ("{Setting(numerator, denominator)}") catch problem { "{problem}" }
+  value = F64(numerator) / F64(denominator)
+  expect message.contains("positive denominator") == (denominator <= 0)
+  expect message.contains("isn't between") == (denominator > 0 and (value < 1.0 or value > 2.0))
+}
