@@ -17,5 +17,4 @@
 9. Every call with valid arguments gives me an answer, if there's memory and stack for it.
 
 ## Other rules
-- A setting's numerator and denominator both have to be positive.
 - No points, or one, make a graph with no links.

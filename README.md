@@ -41,7 +41,7 @@ At 3/2, point 2 blocks 0-1
 | Call | What it does |
 |-|-|
 | `Point(x, y)` | Makes a point. It fails with `PointOutOfRange` beyond ±1,000,000,000. |
-| `Setting(numerator, denominator)` | Makes a setting. It fails with `SettingOutOfRange` unless that's from 1 to 2. Settings have `==`, `is_wider_than(other)` and `approximate()`, which is a float. |
+| `Setting(numerator, denominator)` | Makes a setting. It fails with `SettingOutOfRange` unless both numbers are positive and the fraction is from 1 to 2. Settings have `==`, `is_wider_than(other)` and `approximate()`, which is a float. |
 | `Skeleton(points)` | Does the work once, for all settings. Points are then named by their indexes. |
 | `skeleton.links(setting)` | The graph, as `Link { a, b, last_setting }` with `a < b`, in order. A link is there up to and including its `last_setting`, which is 2 if it never disappears. |
 | `skeleton.neighbors(setting)` | The same graph, as a sorted list of neighbors for each point. |

@@ -31,7 +31,11 @@ Setting is Shown {
 
 SettingOutOfRange is Shown {
   fn text(self) -> LogLine {
-    "the setting {@numerator}/{@denominator} isn't between 1 and 2"
+    if @denominator <= 0 {
+      "the setting {@numerator}/{@denominator} needs a positive denominator"
+    } else {
+      "the setting {@numerator}/{@denominator} isn't between 1 and 2"
+    }
   }
 }
 
@@ -39,7 +43,7 @@ fn is_supported(numerator: Int, denominator: Int) -> Bool {
   0 < denominator <= numerator and numerator - denominator <= denominator
 }
 
-// Makes the setting numerator/denominator, which has to be from 1 to 2.
+// Makes the setting numerator/denominator, which has to be from 1 to 2, with both positive.
 pub fn Setting.new(numerator: Int, denominator: Int) -> Setting fails SettingOutOfRange {
   claim terminates
   claim never panics
