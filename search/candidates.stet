@@ -54,7 +54,8 @@ fn Search.consider(edit self, site: Site) {
   claim @origin == old @origin and covers(@found, @origin, site)
   claim @found == old @found or @found == old @found + [site]
 
-  if @screens.any(screen => shades(screen, @origin, site.point)) { return }
+  // The newest screens tend to be near this site, and so are the likeliest to shade it.
+  if @screens.find_last_where(screen => shades(screen, @origin, site.point)) is not none { return }
   @found.push(site)
   if @screens.size < screen_limit(@found.size) and site.point != @origin {
     @screens.push_unique(site.point)
