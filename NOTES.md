@@ -3,7 +3,8 @@
 ## Open questions
 - **What scale is the fraction on?** SPEC.md doesn't say. It's the usual beta of a lune-based beta-skeleton: 1 is the circle (Gabriel), and 2 is the fattest lens (relative neighborhood). That is the supported range, since past 2 an acute triangle can lose all of its links.
 - **How large may a coordinate be?** SPEC.md gives no limit, but exact answers need one. Coordinates run from -1,000,000,000 to 1,000,000,000, so that a squared distance, and so each half of a recorded setting, fits in an Int.
-- **May two points be at the same place?** They're accepted, and the border rule decides: they're linked to each other, and have the same links to the rest. So k copies of a point make k(k-1)/2 links.
+- **May two points be at the same place?** They're accepted, and the border rule decides: they're linked to each other, and have the same links to the rest. So k copies of a point make k(k-1)/2 links, and `Skeleton(points)` stores them all: 4,000 copies take about 250 MB. The alternative is to refuse or merge copies.
+- **Must slanted rows and curves across a wide gap be fast?** SPEC.md sets no speed. They can take minutes for 100,000 points (README.md has the times), because the grid's cells are upright rectangles, which fit them loosely. The alternative is for each cell to keep its convex outline. That should mend the rows, though not a hub inside a ring, and would cost memory and new proofs of both searches.
 
 ## Rules that must always hold
 1. Two of my points are linked exactly when none of the others is strictly inside the region between them.

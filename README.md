@@ -52,9 +52,18 @@ graphs side by side.
 
 ## Speed
 Candidate links are tested against a grid that gets finer where the points crowd. A million
-scattered or clustered points take about 6 seconds and 200 MB. Many long links across a gap that's
-densely lined with points are slower, and the worst case is worse than linear: a hub inside a ring
-of 100,000 points takes about 13 seconds. bench/main.stet times these shapes and others.
+scattered or clustered points take about 6 seconds and 200 MB.
+
+Points that densely line a wide gap, in slanted rows or in curves, are much slower. Their time can
+grow with the square of their number, or faster. bench/main.stet times these shapes and others:
+
+| Shape | 25,000 points | 100,000 points |
+|-|-|-|
+| Two slanted rows, as far apart as they're long | 0.6 s | 3 s |
+| A hub inside a ring | 2 s | 17 s |
+| A small cluster inside a large ring | 6 s | 90 s |
+| Two slanted rows, thousands of times farther apart than they're long | 7 s | 140 s |
+| Two rough slanted rows, 80 times farther apart than they're long | 15 s | 170 s for only 50,000 |
 
 ## What's proved
 For any points and any setting:
@@ -83,7 +92,8 @@ level of the grid. The grid is proved to have at most 32 levels.
 
 ## What's only tested
 The numbers that a failure carries, how points, settings and failures are printed, `approximate()`,
-and that the grid leaves each point with few candidate links. The times above were measured by hand.
+and that the grid leaves few candidate links among scattered points, clusters and fields of wheels.
+The times above were measured by hand.
 
 The tests also compare the graphs and blockers with a slow model, on ties, lines, circles, repeated
 points and extreme coordinates. They take every pair of up to 80 points, and some of the pairs of up
