@@ -1,10 +1,7 @@
 # Notes
 
 ## Open questions
-- **What scale is the fraction on?** SPEC.md doesn't say. It's the usual beta of a lune-based beta-skeleton: 1 is the circle (Gabriel), and 2 is the fattest lens (relative neighborhood). That is the supported range, since past 2 an acute triangle can lose all of its links.
-- **How large may a coordinate be?** SPEC.md gives no limit, but exact answers need one. Coordinates run from -1,000,000,000 to 1,000,000,000, so that a squared distance, and so each half of a recorded setting, fits in an Int.
-- **May two points be at the same place?** They're accepted, and the border rule decides: they're linked to each other, and have the same links to the rest. So k copies of a point make k(k-1)/2 links, and `Skeleton(points)` stores them all: 4,000 copies take about 250 MB. The alternative is to refuse or merge copies.
-- **Must slanted rows and curves across a wide gap be fast?** SPEC.md sets no speed. They can take minutes for 100,000 points (README.md has the times), because the grid's cells are upright rectangles, which fit them loosely. The alternative is for each cell to keep its convex outline. That should mend the rows, though not a hub inside a ring, and would cost memory and new proofs of both searches.
+None. The owner has settled the range of settings, the limit on coordinates, copies of a point and the slow shapes, each as README.md gives it.
 
 ## Rules that must always hold
 1. Two of my points are linked exactly when none of the others is strictly inside the region between them.
@@ -14,8 +11,16 @@
 5. When a link is refused, I'm told a point that's strictly inside its region.
 6. The setting recorded for a link is exact: the link is there at that setting, and gone at every wider one.
 7. Of several blockers, I'm told the first to enter the region as it widens from the link's midpoint, and the lowest index if they tie. So a pair's blocker is the same at every setting, and from either end.
-8. `links` and `neighbors` give me the same graph, in order and with nothing listed twice.
+8. `links`, `neighbors` and `neighbors_of` give me the same graph, in order and with nothing listed twice.
 9. Every call with valid arguments gives me an answer, if there's memory and stack for it.
+10. After any run of edits, every answer, including which blocker is named, is the one that I'd get by building afresh from the present points in their present order.
+11. A report lists exactly the pairs whose last setting changed, each with the right values before and after.
+12. A try, or an edit that fails, changes no answer.
 
 ## Other rules
 - No points, or one, make a graph with no links.
+- An added point gets the next index, and a moved point keeps its own. When a point is removed, the last point takes over its index, and no other index changes.
+- A report names points by their indexes before the edit, and an added point by the index that it gets. Its pairs are in the order of links. Being renumbered is not a change.
+- A try gives all that its edit would: the report, and the new or renumbered index.
+- Moving, removing, trying either, or asking for the neighbors of an index that isn't a point fails, and names that index.
+- Among a million scattered points, a hundred edits, tries or requests for one point's neighbors take less time than building once. A skeleton that grew a point at a time answers about as fast as one built in one go.
