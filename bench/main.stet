@@ -32,11 +32,36 @@ fn main() -> u8 {
     points = List.filled_by(count, index => place(shape, index, count, edit rng))
 
     start = Clock.monotonic()
-    links = Skeleton(points).links(gabriel)
-    Console.print("{shape}: {links.size} links in {(Clock.monotonic() - start).ms()} ms")
+    skeleton = Skeleton(points)
+    Console.print("{shape}: built in {(Clock.monotonic() - start).ms()} ms")
+    time_answers(skeleton)
   }
 
   0
+}
+
+fn time_answers(skeleton: Skeleton) {
+  time("links", () => skeleton.links(gabriel).size)
+  time("neighbors", () => skeleton.neighbors(gabriel).size)
+
+  count = skeleton.points.size
+  if count < 2 { return }
+  time("100,000 explains", () => {
+    var linked = 0
+    for at in 0..100_000 {
+      if skeleton.explain(at % count, (at + 1) % count, gabriel) is :linked(_) { linked += 1 }
+    }
+
+    linked
+  })
+}
+
+// The work returns a count of what it found, so that it can't be optimized away.
+fn time<E>(label: Str, work: fn() -> Int fails E) {
+  start = Clock.monotonic()
+  found = work()
+  ms = (Clock.monotonic() - start).float_seconds() * 1000.0
+  Console.print("  {label}: {ms.to_fixed(1)} ms, finding {found}")
 }
 
 fn place(shape: Shape, index: Size, count: Size, edit rng: random.Rng) -> Point {
