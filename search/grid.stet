@@ -1,15 +1,22 @@
 // A spatial grid whose crowded cells each hold a finer two-by-two grid. One cell size for the whole
 // plane would put a dense cluster in a single cell as soon as there was a distant point.
+//
+// The lines between cells are fixed. One square of side 2^31 covers every coordinate, and is halved
+// again and again. A square's level is the number of halvings that would take its side down to 1.
 
-import ../geometry/plane { Bounds, Point }
+import ../geometry/plane { Bounds, Coordinate, Point, max_coordinate }
 
 const cell_capacity = 16
 
 // A point, and its position in the caller's list.
 pub data Site { index: Size, point: Point }
 
-// A cell has either sites or smaller cells. Its bounds fit tightly around all that it holds.
+type Level = Int where 0 <= it <= 31
+
+// A cell has either sites or smaller cells. Its bounds fit tightly around all that it holds, and
+// its level is that of the smallest square around them.
 pub type Cell {
+  level: Level,
   pub readonly bounds: Bounds,
   pub readonly sites: List<Site>,
   pub readonly parts: List<Cell>,
@@ -20,8 +27,7 @@ pub type Cell {
   claim is_rising(@sites)
   claim @sites.is_empty() or @parts.is_empty()
   claim are_apart(@parts)
-  claim @parts.is_empty() or @bounds.longer_side() > 0
-  claim every part in @parts { 2 * part.bounds.longer_side() <= @bounds.longer_side() }
+  claim every part in @parts { part.level < @level }
 
 spec fn is_rising(sites: [Site]) -> Bool {
   every j in 0..sites.size {
@@ -69,24 +75,23 @@ fn cell_of(take sites: List<Site>) -> Cell {
   decreases sites.size
 
   bounds = bounds_of(sites)
-  if sites.size <= cell_capacity or bounds.longer_side() == 0 {
-    return Cell { bounds, sites, parts: [] }
-  }
+  level = level_of(bounds)
+  if sites.size <= cell_capacity or level == 0 { return Cell { level, bounds, sites, parts: [] } }
 
   var parts = List<Cell>()
   for quarter in 0..4 {
     invariant every site: Site {
       (any part in parts { part.holds(site) })
-        == (sites.has(site) and quarter_of(bounds, site.point) < quarter)
+        == (sites.has(site) and quarter_of(level, site.point) < quarter)
     }
 
     invariant are_apart(parts)
 
-    members = sites.filter(site => quarter_of(bounds, site.point) == quarter)
+    members = sites.filter(site => quarter_of(level, site.point) == quarter)
     if not members.is_empty() { parts.push(cell_of(members)) }
   }
 
-  Cell { bounds, sites: [], parts }
+  Cell { level, bounds, sites: [], parts }
 }
 
 fn bounds_of(sites: [Site]) -> Bounds {
@@ -108,11 +113,21 @@ spec fn is_tight(bounds: Bounds, sites: [Site]) -> Bool {
     and sites.any(site => site.point.y == bounds.high.y)
 }
 
-// The quarters are square, so that a thin cell isn't cut into thinner ones.
-fn quarter_of(bounds: Bounds, point: Point) -> Int {
-  half = bounds.longer_side() / 2
-  Int(point.x - bounds.low.x > half) + 2 * Int(point.y - bounds.low.y > half)
+// The level of the smallest square that has the bounds inside it.
+fn level_of(bounds: Bounds) -> Level {
+  x_bits = offset(bounds.low.x) ^ offset(bounds.high.x)
+  y_bits = offset(bounds.low.y) ^ offset(bounds.high.y)
+  (x_bits | y_bits).bit_width()
 }
+
+// Which quarter a point is in, of the square around it at a level.
+fn quarter_of(level: Level, point: Point) -> Int {
+  half = (1 << level) / 2
+  Int((offset(point.x) & half) != 0) + 2 * Int((offset(point.y) & half) != 0)
+}
+
+// The distance from the outermost square's edge.
+fn offset(coordinate: Coordinate) -> Int { coordinate + max_coordinate }
 
 // The position of the part that a search around the point should start with, if there are parts.
 pub fn Cell.nearest_part(self, point: Point) -> Size? {
@@ -143,19 +158,19 @@ pub fn Cell.all_sites(self) -> List<Site> {
 pub proof fn cells_are_shallow(cell: Cell) {
   claim nests_within(cell, 32)
 
-  small_cell_is_shallow(cell, 31)
+  nests_within_level(cell, 31)
 }
 
 spec fn nests_within(cell: Cell, levels: Int) -> Bool {
   levels >= 1 and every part in cell.parts { nests_within(part, levels - 1) }
 }
 
-proof fn small_cell_is_shallow(cell: Cell, bits: Int) {
-  require 0 <= bits <= 31, cell.bounds.longer_side() < 1 << bits
-  claim nests_within(cell, bits + 1)
-  decreases bits
+proof fn nests_within_level(cell: Cell, level: Level) {
+  require cell.level <= level
+  claim nests_within(cell, level + 1)
+  decreases level
 
-  prove every part in cell.parts { nests_within(part, bits) } by {
-    small_cell_is_shallow(part, bits - 1)
+  prove every part in cell.parts { nests_within(part, level) } by {
+    nests_within_level(part, level - 1)
   }
 }
