@@ -13,8 +13,8 @@ pub data Site { index: Size, point: Point }
 
 type Level = Int where 0 <= it <= 31
 
-// A cell has either sites or smaller cells. Its bounds fit tightly around all that it holds, and
-// its level is that of the smallest square around them.
+// A cell has either sites or smaller cells. Its bounds fit tightly around all that it holds. Its
+// level is that of the smallest square around them, or 0 if it has no parts.
 pub type Cell {
   level: Level,
   pub readonly bounds: Bounds,
@@ -76,7 +76,7 @@ fn cell_of(take sites: List<Site>) -> Cell {
 
   bounds = bounds_of(sites)
   level = level_of(bounds)
-  if sites.size <= cell_capacity or level == 0 { return Cell { level, bounds, sites, parts: [] } }
+  if sites.size <= cell_capacity or level == 0 { return leaf_of(sites) }
 
   var parts = List<Cell>()
   for quarter in 0..4 {
@@ -89,6 +89,59 @@ fn cell_of(take sites: List<Site>) -> Cell {
 
     members = sites.filter(site => quarter_of(level, site.point) == quarter)
     if not members.is_empty() { parts.push(cell_of(members)) }
+  }
+
+  Cell { level, bounds, sites: [], parts }
+}
+
+fn leaf_of(take sites: List<Site>) -> Cell {
+  proved require is_rising(sites)
+
+  Cell { level: 0, bounds: bounds_of(sites), sites, parts: [] }
+}
+
+// This and `excluding` give the very cell that `of` would build, so edits can't wear a grid down.
+pub fn Cell.including(take self, site: Site) -> Cell {
+  if @parts.is_empty() {
+    return cell_of((@sites + [site]).sorted_by(each => each.index))
+  }
+
+  level = @level_with(site.point)
+  if level > @level { return joined(level, [self, leaf_of([site])]) }
+
+  var parts = take @parts
+  at = parts.find_where(part => part.level_with(site.point) < level)
+  grown = if at is some(found) { parts.remove(found).including(site) } else { leaf_of([site]) }
+  parts.push(grown)
+  joined(level, parts)
+}
+
+pub fn Cell.excluding(take self, site: Site) -> Cell {
+  if not @bounds.has(site.point) { return self }
+  if @parts.is_empty() { return leaf_of(@sites.filter(other => other != site)) }
+
+  var parts = List<Cell>()
+  for part in take @parts {
+    rest = part.excluding(site)
+    if not (rest.sites.is_empty() and rest.parts.is_empty()) { parts.push(rest) }
+  }
+
+  if parts.all(part => part.parts.is_empty())
+      and parts.sum(part => part.sites.size) <= cell_capacity {
+    return leaf_of(parts.flat_map(part => part.sites).sorted_by(each => each.index))
+  }
+
+  if parts.size == 1 { parts.remove(0) } else { joined(@level, parts) }
+}
+
+fn Cell.level_with(self, point: Point) -> Level { max(@level, level_of(@bounds.including(point))) }
+
+// The cell whose parts are these, which are in different quarters of a square at the level.
+fn joined(level: Level, take parts: List<Cell>) -> Cell {
+  parts.sort_by(part => quarter_of(level, part.bounds.low))
+  var bounds = parts[0].bounds
+  for part in parts {
+    bounds = bounds.including(part.bounds.low).including(part.bounds.high)
   }
 
   Cell { level, bounds, sites: [], parts }

@@ -22,3 +22,27 @@ test "points that halve the gap at every step fill all 32 levels" {
   points = offsets.map(offset => Point(offset - 1_000_000_000, 0))
   expect depth(of(points)) == 32
 }
+
+test "a grid that grows and shrinks a site at a time is always the one that would be built" {
+  points = each(Layout.all).points(150, seed: 10)
+  var root = of([])
+  for index, point in points {
+    root = root.including(Site { index, point })
+    expect root == of(points[..=index])
+  }
+
+  for index, point in reverse points {
+    root = root.excluding(Site { index, point })
+    expect root == of(points[..index])
+  }
+}
+
+test "a grid whose sites move to another layout is always the one that would be built" {
+  var points = each(Layout.all).points(60, seed: 11), root = of(points)
+  for step, point in each(Layout.all).points(60, seed: 12) {
+    index = step * 7 % 60
+    root = root.excluding(Site { index, point: points[index] }).including(Site { index, point })
+    points[index] = point
+    expect root == of(points)
+  }
+}
