@@ -7,6 +7,7 @@ must only panic explicitly
 import ./geometry/fractions { Ratio }
 import ./geometry/lens
 import ./geometry/plane
+import ./link_table { LinkTable }
 import ./search/blockers { Blocker }
 import ./search/candidates
 import ./search/grid { Cell, Site }
@@ -51,11 +52,9 @@ BadPair is Shown {
 }
 
 // The graphs of some points at every setting. A point is named by its index in `points`.
-pub type Skeleton { pub readonly points: List<Point>, root: Cell, gabriel_links: List<Link> }
+pub type Skeleton { pub readonly points: List<Point>, root: Cell, table: LinkTable }
   claim @root.holds_exactly(@points)
-  claim every link in @gabriel_links { is_true_link(@points, link) }
-  claim every a in 0..@points.size { has_links_from(@points, @gabriel_links, a) }
-  claim is_in_order(@gabriel_links)
+  claim records(@table, @points)
 
 // Finds every link, and the last setting that has it.
 pub fn Skeleton.new(points: [Point]) -> Skeleton {
@@ -83,8 +82,11 @@ pub fn Skeleton.new(points: [Point]) -> Skeleton {
     prove sites.has(Site { index: a, point })
   }
 
+  // The table fills fastest in order.
   links.sort_by(link => (link.a, link.b))
-  Skeleton { points, root, gabriel_links: links }
+  var table = LinkTable()
+  for link in links { table.set(link.a, link.b, link.last_setting) }
+  Skeleton { points, root, table }
 }
 
 // The graph at a setting. Each link is listed once, in order of a and then b.
@@ -92,10 +94,10 @@ pub fn Skeleton.links(self, setting: Setting) -> List<Link> {
   claim terminates
   claim never panics
   claim every link in result { is_true_link(@points, link) }
-  claim is_graph(@points, setting, result) by { survivors_are_the_graph(self, setting, result) }
+  claim is_graph(@points, setting, result)
   claim is_in_order(result)
 
-  @gabriel_links.filter(link => not setting.is_wider_than(link.last_setting))
+  @table.links(setting)
 }
 
 // The same graph, as a list of each point's neighbors in rising order.
@@ -299,5 +301,16 @@ spec fn has_each_pair_once(links: [Link]) -> Bool { links.all_distinct(link => (
 spec fn has_links_from(points: [Point], links: [Link], a: Size) -> Bool {
   every b in a + 1..points.size {
     if is_clear(points, points[a], points[b], gabriel) { has_link(links, a, b) }
+  }
+}
+
+// Whether the table has the right last setting for every pair of the points, and no other links.
+spec fn records(table: LinkTable, points: [Point]) -> Bool {
+  every a: Size {
+    every b: Size {
+      every setting: Setting {
+        reaches(table.get(a, b), setting) == are_neighbors(points, a, b, setting)
+      }
+    }
   }
 }

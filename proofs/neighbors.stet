@@ -53,29 +53,6 @@ proof fn first_enters_first(root: Cell, points: [Point], a: Point, b: Point, fir
   }
 }
 
-proof fn survivors_are_the_graph(skeleton: Skeleton, setting: Setting, survivors: [Link]) {
-  require every link in survivors {
-    skeleton.gabriel_links.has(link) and reaches(link.last_setting, setting)
-  }
-
-  require every link in skeleton.gabriel_links {
-    if reaches(link.last_setting, setting) { survivors.has(link) }
-  }
-
-  claim is_graph(skeleton.points, setting, survivors)
-
-  points = skeleton.points
-  prove every link in survivors { is_clear(points, points[link.a], points[link.b], setting) }
-  prove every a in 0..points.size {
-    every b in a + 1..points.size {
-      if is_clear(points, points[a], points[b], setting) { has_link(survivors, a, b) }
-    }
-  } by {
-    narrower_is_clear(points, points[a], points[b], gabriel, setting)
-    prove has_link(skeleton.gabriel_links, a, b)
-  }
-}
-
 proof fn narrower_is_clear(points: [Point], a: Point, b: Point, narrow: Setting, wide: Setting) {
   require not narrow.is_wider_than(wide)
   claim if is_clear(points, a, b, wide) { is_clear(points, a, b, narrow) }

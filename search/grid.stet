@@ -117,6 +117,8 @@ pub fn Cell.including(take self, site: Site) -> Cell {
 }
 
 pub fn Cell.excluding(take self, site: Site) -> Cell {
+  claim terminates
+
   if not @bounds.has(site.point) { return self }
   if @parts.is_empty() { return leaf_of(@sites.filter(other => other != site)) }
 
