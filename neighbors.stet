@@ -51,6 +51,12 @@ BadPair is Shown {
   }
 }
 
+pub data NoSuchPoint { index: Int }
+
+NoSuchPoint is Shown {
+  fn text(self) -> LogLine { "there is no point {@index}" }
+}
+
 // The graphs of some points at every setting. A point is named by its index in `points`.
 pub type Skeleton { pub readonly points: List<Point>, root: Cell, table: LinkTable }
   claim @root.holds_exactly(@points)
@@ -128,6 +134,24 @@ pub fn Skeleton.neighbors(self, setting: Setting) -> List<List<Size>> {
   lists
 }
 
+// One point's neighbors at a setting, in rising order.
+pub fn Skeleton.neighbors_of(self, index: Int, setting: Setting) -> List<Size> fails NoSuchPoint {
+  claim terminates
+  claim never panics except ["deep recursion"]
+  claim succeeds == (0 <= index < @points.size)
+  claim if fails problem { problem.index == index }
+  claim if succeeds { is_rising(result) }
+  claim if succeeds {
+    every b: Size { result.has(b) == are_neighbors(@points, index, b, setting) }
+  }
+
+  site = @site(index)
+  others = candidates.around(@root, site.point).map(other => other.index)
+  others
+    .filter(b => @table.get(site.index, b) is some(last) and not setting.is_wider_than(last))
+    .sorted()
+}
+
 // Says whether two points are linked at a setting, and if they aren't, which point is in the way.
 // That's the first to enter the region as it widens, and the lowest index if several tie.
 pub fn Skeleton.explain(self, a: Int, b: Int, setting: Setting) -> Verdict fails BadPair {
@@ -172,6 +196,11 @@ pub fn Skeleton.explain(self, a: Int, b: Int, setting: Setting) -> Verdict fails
     b: max(a, b),
     last_setting: last else panic("a point in the circle blocks every setting"),
   })
+}
+
+fn Skeleton.site(self, index: Int) -> Site fails NoSuchPoint {
+  point = @points.get(index) else fail NoSuchPoint { index }
+  Site { index, point }
 }
 
 // The links that join a point to those with higher indexes, at the narrowest setting.

@@ -1,6 +1,7 @@
 test "a point and each failure say what they hold" {
   expect "{Point(3, -4)}" == "(3, -4)"
   expect "{BadPair.no_such_point(7)}" == "there is no point 7"
+  expect "{NoSuchPoint { index: -1 }}" == "there is no point -1"
   expect "{BadPair.same_point(2)}" == "point 2 can't be linked to itself"
 
   point = ("{Point(5, -1_000_000_001)}") catch problem { "{problem}" }

@@ -1,5 +1,5 @@
 import graph { Graph }
-import neighbors { Point, Setting, Skeleton, gabriel, relative_neighborhood }
+import neighbors { NoSuchPoint, Point, Setting, Skeleton, gabriel, relative_neighborhood }
 import ./layouts { Layout }
 import ./model
 
@@ -28,6 +28,14 @@ test "copies of a point are linked to each other, and share their other links" {
   expect pairs(skeleton, each(gabriel, relative_neighborhood)) == [(0, 1), (0, 2), (1, 2), (2, 3)]
 }
 
+test "asking for the neighbors of an index that isn't a point names that index" {
+  skeleton = Skeleton([Point(0, 0), Point(10, 0), Point(5, 6)])
+  index = each(3, -1, Int.max_value(), Int.min_value())
+  answer = ("{skeleton.neighbors_of(index, gabriel)}") catch problem { "{problem}" }
+  expect answer == "there is no point {index}"
+  expect Skeleton([]).neighbors_of(0, gabriel) fails NoSuchPoint { index: 0 }
+}
+
 fn expect_the_models_graph(points: [Point], width: (Int, Int)) {
   skeleton = Skeleton(points)
   setting = Setting(width.0, width.1)
@@ -39,6 +47,7 @@ fn expect_the_models_graph(points: [Point], width: (Int, Int)) {
   for index, list in lists {
     touching = expected.filter(((a, b)) => a == index or b == index)
     expect list.map(other => Int(other)) == touching.map(((a, b)) => a + b - index).sorted()
+    expect skeleton.neighbors_of(index, setting) == list
   }
 }
 
