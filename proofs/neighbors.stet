@@ -11,7 +11,7 @@ proof fn first_decides(
   first: Blocker?,
   setting: Setting,
 ) {
-  require root.holds_exactly(points), blockers.settles(root, a, b, first)
+  require root.holds_exactly(points), blockers.settles(root, a, b, none, first)
   claim is_clear(points, a, b, setting) == not blockers.clearance(first).is_below(Ratio.of(setting))
 
   width = blockers.clearance(first)
@@ -28,7 +28,7 @@ proof fn last_setting_is_exact(
   first: Blocker?,
   last: Setting?,
 ) {
-  require root.holds_exactly(points), blockers.settles(root, a, b, first)
+  require root.holds_exactly(points), blockers.settles(root, a, b, none, first)
   require every setting: Setting {
     reaches(last, setting) == not blockers.clearance(first).is_below(Ratio.of(setting))
   }
@@ -42,7 +42,7 @@ proof fn last_setting_is_exact(
 
 proof fn first_enters_first(root: Cell, points: [Point], a: Point, b: Point, first: Blocker) {
   require root.holds_exactly(points), root.holds(first.site), first.blocks(a, b)
-  require blockers.is_first(root, a, b, first)
+  require blockers.is_first(root, a, b, none, first)
   claim is_first_to_enter(points, a, b, first.site.index)
 
   prove every index, point in points {

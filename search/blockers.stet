@@ -13,18 +13,18 @@ pub data Blocker { site: Site, entry: Ratio }
 // much longer.
 pub type Goal = deepest | any_in_circle
 
-type Search { a: Point, b: Point, goal: Goal, lens: Lens, best: Blocker? = none }
+type Search { a: Point, b: Point, goal: Goal, ignored: Size?, lens: Lens, best: Blocker? = none }
   claim @lens.joins(@a, @b) and @lens.width == clearance(@best)
   claim if @best is some(best) { best.blocks(@a, @b) }
 
 // Returns the first point to enter the lens as it widens, or none if the widest lens is empty. Of
 // several that enter together, it's the one with the lowest index. With :any_in_circle, it may
-// instead be another point inside the circle.
-pub fn first(root: Cell, a: Point, b: Point, goal: Goal) -> Blocker? {
-  claim settles(root, a, b, result)
-  claim if goal is :deepest { is_first(root, a, b, result) }
+// instead be another point inside the circle. The point at index `ignored` is taken to be gone.
+pub fn first(root: Cell, a: Point, b: Point, goal: Goal, ignored: Size? = none) -> Blocker? {
+  claim settles(root, a, b, ignored, result)
+  claim if goal is :deepest { is_first(root, a, b, ignored, result) }
 
-  var search = Search { a, b, goal, lens: Lens(a, b, Ratio.of(relative_neighborhood)) }
+  var search = Search { a, b, goal, ignored, lens: Lens(a, b, Ratio.of(relative_neighborhood)) }
   search.visit(root)
   search.best
 }
@@ -37,6 +37,7 @@ fn Search.visit(edit self, cell: Cell) {
   for site in cell.sites {
     invariant @follows(old self) and (@best == old @best or @has_best_from(cell))
 
+    if site.index == @ignored { continue }
     @consider(site)
     if cell.bounds.longer_side() == 0 {
       // The rest are copies, with higher indexes.
@@ -78,13 +79,16 @@ spec fn Search.follows(self, earlier: Search) -> Bool {
   @a == earlier.a
     and @b == earlier.b
     and @goal == earlier.goal
+    and @ignored == earlier.ignored
     and (@is_done() or not earlier.is_done())
     and every site: Site {
       if @is_beaten_by(site) { earlier.is_beaten_by(site) }
     }
 }
 
-spec fn Search.is_beaten_by(self, site: Site) -> Bool { beats(@a, @b, site, @best) }
+spec fn Search.is_beaten_by(self, site: Site) -> Bool {
+  site.index != @ignored and beats(@a, @b, site, @best)
+}
 
 spec fn Search.has_cleared(self, cell: Cell) -> Bool {
   @is_done() or every site: Site {
@@ -93,7 +97,7 @@ spec fn Search.has_cleared(self, cell: Cell) -> Bool {
 }
 
 spec fn Search.has_best_from(self, cell: Cell) -> Bool {
-  @best is some(best) and cell.holds(best.site)
+  @best is some(best) and cell.shows(best.site, @ignored)
 }
 
 // Whether `entry` is where the site enters the lens on a and b, and some setting is wider.
@@ -107,14 +111,17 @@ pub spec fn clearance(blocker: Blocker?) -> Ratio {
 }
 
 // Whether a search's answer is enough to decide the link at every setting.
-pub spec fn settles(root: Cell, a: Point, b: Point, answer: Blocker?) -> Bool {
-  (if answer is some(blocker) { root.holds(blocker.site) and blocker.blocks(a, b) } else { true })
-    and (clearance(answer).is_below(Ratio.of(gabriel)) or is_first(root, a, b, answer))
+pub spec fn settles(root: Cell, a: Point, b: Point, ignored: Size?, answer: Blocker?) -> Bool {
+  (if answer is some(blocker) {
+    root.shows(blocker.site, ignored) and blocker.blocks(a, b)
+  } else {
+    true
+  }) and (clearance(answer).is_below(Ratio.of(gabriel)) or is_first(root, a, b, ignored, answer))
 }
 
-pub spec fn is_first(root: Cell, a: Point, b: Point, answer: Blocker?) -> Bool {
+pub spec fn is_first(root: Cell, a: Point, b: Point, ignored: Size?, answer: Blocker?) -> Bool {
   every site: Site {
-    if root.holds(site) { not beats(a, b, site, answer) }
+    if root.shows(site, ignored) { not beats(a, b, site, answer) }
   }
 }
 

@@ -22,3 +22,17 @@ test "the grid finds the same blocker as a scan of every point" {
     }
   }
 }
+
+test "a point that's ignored doesn't block, and doesn't hide its copies" {
+  points = each(Layout.all).points(150, seed: 2)
+  root = grid.of(points)
+  for b in points {
+    ignored = first_by_scan(points, points[0], b) else continue
+
+    // A link's own end never blocks it.
+    var without = copy points
+    without[ignored] = b
+    expect first(root, points[0], b, :deepest, ignored)?.site.index
+      == first_by_scan(without, points[0], b)
+  }
+}

@@ -10,23 +10,24 @@ import ../geometry/plane { Bounds, Point }
 import ./grid { Cell, Site, has_no_repeats }
 
 // The screens are the points whose shade is used. Any point will do as one.
-type Search { origin: Point, found: List<Site> = [], screens: List<Point> = [] }
+type Search { origin: Point, ignored: Size?, found: List<Site> = [], screens: List<Point> = [] }
   claim every screen in @screens { @found.any(site => site.point == screen) }
 
-// Returns every site that's linked to the origin at some setting, and maybe some that aren't.
-pub fn around(root: Cell, origin: Point) -> List<Site> {
-  claim every site in result { root.holds(site) }
-  claim covers_cell(result, origin, root)
+// Returns every site that's linked to the origin at some setting, and maybe some that aren't. The
+// point at index `ignored` is taken to be gone.
+pub fn around(root: Cell, origin: Point, ignored: Size? = none) -> List<Site> {
+  claim every site in result { root.shows(site, ignored) }
+  claim covers_cell(result, origin, root, ignored)
   claim has_no_repeats(result)
 
-  var search = Search { origin }
+  var search = Search { origin, ignored }
   search.visit(root)
   search.found
 }
 
 fn Search.visit(edit self, cell: Cell) {
   proved require has_no_repeats(@found), @has_none_from(cell)
-  claim @follows(old self, cell) and covers_cell(@found, @origin, cell)
+  claim @follows(old self, cell) and covers_cell(@found, @origin, cell, @ignored)
   claim has_no_repeats(@found)
 
   if @screens.any(screen => shades_all(screen, @origin, cell.bounds)) { return }
@@ -34,9 +35,11 @@ fn Search.visit(edit self, cell: Cell) {
   prove has_no_repeats(nearest_first)
   for at, site in nearest_first {
     invariant every i in at..nearest_first.size { not @found.has(nearest_first[i]) }
-    invariant every i in 0..at { covers(@found, @origin, nearest_first[i]) }
+    invariant every i in 0..at {
+      nearest_first[i].index == @ignored or covers(@found, @origin, nearest_first[i])
+    }
 
-    @consider(site)
+    if site.index != @ignored { @consider(site) }
   }
 
   nearest = cell.nearest_part(@origin) else return
@@ -51,7 +54,7 @@ fn Search.visit(edit self, cell: Cell) {
 }
 
 fn Search.consider(edit self, site: Site) {
-  claim @origin == old @origin and covers(@found, @origin, site)
+  claim @origin == old @origin and @ignored == old @ignored and covers(@found, @origin, site)
   claim @found == old @found or @found == old @found + [site]
 
   // The newest screens tend to be near this site, and so are the likeliest to shade it.
@@ -85,17 +88,18 @@ pub spec fn covers(found: [Site], origin: Point, site: Site) -> Bool {
   any other in found { other == site or shades(other.point, origin, site.point) }
 }
 
-pub spec fn covers_cell(found: [Site], origin: Point, cell: Cell) -> Bool {
+pub spec fn covers_cell(found: [Site], origin: Point, cell: Cell, ignored: Size?) -> Bool {
   every site: Site {
-    if cell.holds(site) { covers(found, origin, site) }
+    if cell.shows(site, ignored) { covers(found, origin, site) }
   }
 }
 
 // Whether this is a later state of the same search, which has only added sites from the cell.
 spec fn Search.follows(self, earlier: Search, cell: Cell) -> Bool {
   @origin == earlier.origin
+    and @ignored == earlier.ignored
     and (every site in earlier.found { @found.has(site) })
-    and every site in @found { earlier.found.has(site) or cell.holds(site) }
+    and every site in @found { earlier.found.has(site) or cell.shows(site, @ignored) }
 }
 
 spec fn Search.has_none_from(self, cell: Cell) -> Bool {

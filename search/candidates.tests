@@ -40,3 +40,9 @@ test "a ring of any size hides nearly all that's outside it from a point inside"
   // Some of the crowd may come up before the part of the ring that hides them.
   expect found.count(site => site.index >= rim.size) <= 50 + rim.size / 10
 }
+
+test "a point that's ignored isn't found, and shades nothing" {
+  root = grid.of([Point(1, 0), Point(2, 0), Point(3, 0)])
+  expect around(root, Point(0, 0)).map(site => site.index) == [0]
+  expect around(root, Point(0, 0), ignored: 0).map(site => site.index) == [1]
+}

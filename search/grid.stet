@@ -38,6 +38,11 @@ spec fn is_rising(sites: [Site]) -> Bool {
 // Whether a site is in this cell, at any depth.
 pub spec fn Cell.holds(self, site: Site) -> Bool { is_among(@sites, @parts, site) }
 
+// Whether a search of this cell sees a site, if it ignores the one with some index.
+pub spec fn Cell.shows(self, site: Site, ignored: Size?) -> Bool {
+  @holds(site) and site.index != ignored
+}
+
 spec fn is_among(sites: [Site], parts: [Cell], site: Site) -> Bool {
   sites.has(site) or any part in parts { is_among(part.sites, part.parts, site) }
 }
