@@ -38,6 +38,11 @@ pub fn Point.dot(self, a: Point, b: Point) -> Int {
   (a.x - @x) * (b.x - @x) + (a.y - @y) * (b.y - @y)
 }
 
+// The cross product of the same vectors. It's positive when b is to the left of the line to a.
+pub fn Point.cross(self, a: Point, b: Point) -> Int {
+  (a.x - @x) * (b.y - @y) - (a.y - @y) * (b.x - @x)
+}
+
 pub fn Point.squared_distance(self, other: Point) -> Int { @dot(other, other) }
 
 // An upright rectangle, including its border.

@@ -70,10 +70,10 @@ fn Search.consider(edit self, site: Site) {
 // other side unshaded for good. Fewer screens can only mean more candidates, and never a lost link.
 fn screen_limit(candidates: Size) -> Int { 32 * candidates.isqrt() }
 
-fn shades(screen: Point, origin: Point, point: Point) -> Bool { screen.dot(origin, point) < 0 }
+pub fn shades(screen: Point, origin: Point, point: Point) -> Bool { screen.dot(origin, point) < 0 }
 
 // The shade is a half-plane, so it's enough to test the corner that's least deep in it.
-fn shades_all(screen: Point, origin: Point, bounds: Bounds) -> Bool {
+pub fn shades_all(screen: Point, origin: Point, bounds: Bounds) -> Bool {
   claim every point: Point {
     if result and bounds.has(point) { shades(screen, origin, point) }
   }
