@@ -8,11 +8,12 @@ import ./geometry/fractions { Ratio }
 import ./geometry/lens
 import ./geometry/plane
 import ./link_table { LinkTable }
+import ./search/affected
 import ./search/blockers { Blocker }
 import ./search/candidates
 import ./search/grid { Cell, Site }
 
-part proofs/neighbors
+part edits, proofs/neighbors
 
 // A point's coordinates run from -max_coordinate to max_coordinate. Make one with Point(x, y).
 pub type Point = plane.Point

@@ -106,9 +106,7 @@ pub spec fn Blocker.blocks(self, a: Point, b: Point) -> Bool {
 }
 
 // The widest lens that a blocker isn't inside.
-pub spec fn clearance(blocker: Blocker?) -> Ratio {
-  blocker?.entry else Ratio.of(relative_neighborhood)
-}
+pub fn clearance(blocker: Blocker?) -> Ratio { blocker?.entry else Ratio.of(relative_neighborhood) }
 
 // Whether a search's answer is enough to decide the link at every setting.
 pub spec fn settles(root: Cell, a: Point, b: Point, ignored: Size?, answer: Blocker?) -> Bool {

@@ -1,6 +1,7 @@
 // The slow, plain meaning of SPEC.md. It uses none of the package's arithmetic.
 
 import big { Integer }
+import ../geometry/fractions { Setting }
 import ../geometry/plane { Point }
 
 // Whether a point is strictly inside both discs of diameter width * |ab| that pass through an end
@@ -49,6 +50,37 @@ pub fn blocker(points: [Point], a: Size, b: Size, width: (Int, Int)) -> Size? {
   }
 
   named
+}
+
+// The pairs whose last settings differ between two lists, as (a, b, before, after), in order. A
+// point has the same index in both, and is none where it isn't there.
+pub fn changes(before: [Point?], after: [Point?]) -> List<(Size, Size, Setting?, Setting?)> {
+  var changed = List<(Size, Size, Setting?, Setting?)>()
+  for a in 0..before.size {
+    for b in a + 1..before.size {
+      (was, now) = (last_setting(before, a, b), last_setting(after, a, b))
+      if was != now { changed.push((a, b, was, now)) }
+    }
+  }
+
+  changed
+}
+
+fn last_setting(places: [Point?], a: Size, b: Size) -> Setting? {
+  (from, to) = (try places[a], try places[b])
+  var first: Point? = none
+  for place in places {
+    point = place else continue
+    if not is_inside(from, to, (2, 1), point) { continue }
+    if is_inside(from, to, (1, 1), point) { return none }
+    if first is some(earlier) and not enters_before(from, to, point, earlier) { continue }
+    first = point
+  }
+
+  point = first else return Setting(2, 1)
+  (one, other) = (reach(from, to, point), reach(to, from, point))
+  later = if one.0 * other.1 < other.0 * one.1 { other } else { one }
+  Setting(Int(later.0), Int(later.1 / 2))
 }
 
 // A point is in the region once it's in both discs, so it has to enter each of them before the
