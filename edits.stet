@@ -12,6 +12,42 @@ pub data Addition { index: Size, changes: List<Change> }
 // renumbered is the old index of the point that takes over the removed one's, if any does.
 pub data Removal { renumbered: Size?, changes: List<Change> }
 
+// Adds a point, which gets the next index.
+pub fn Skeleton.add(edit self, point: Point) -> ignorable Addition {
+  addition = @try_add(point)
+  record(edit @table, addition.changes)
+  @root = @root.including(Site { index: addition.index, point })
+  @points.push(point)
+  addition
+}
+
+// Moves a point, which keeps its index.
+pub fn Skeleton.move(edit self, index: Int, point: Point) -> ignorable List<Change>
+    fails NoSuchPoint {
+  site = @site(index)
+  changes = @try_move(index, point)
+  record(edit @table, changes)
+  @root = @root.excluding(site).including(Site { index, point })
+  @points[index] = point
+  changes
+}
+
+// Removes a point. The last point takes over its index, unless it was itself the last.
+pub fn Skeleton.remove(edit self, index: Int) -> ignorable Removal fails NoSuchPoint {
+  site = @site(index)
+  removal = @try_remove(index)
+  record(edit @table, removal.changes)
+  @root = @root.excluding(site)
+  if removal.renumbered is some(last) {
+    point = @points[last]
+    renumber(edit @table, candidates.around(@root, point), last, index)
+    @root = @root.excluding(Site { index: last, point }).including(Site { index, point })
+  }
+
+  @points.swap_remove(index)
+  removal
+}
+
 // What `add` would report.
 pub fn Skeleton.try_add(self, point: Point) -> Addition {
   Addition { index: @points.size, changes: @changes(@points.size, point) }
@@ -67,4 +103,16 @@ fn Skeleton.last_setting_after(self, index: Size, place: Point?, a: Size, b: Siz
   }
 
   last_setting(first)
+}
+
+fn record(edit table: LinkTable, changes: [Change]) {
+  for change in changes { table.set(change.a, change.b, change.after) }
+}
+
+// Hands a point's links to an index that has none. Its neighbors are all among the others.
+fn renumber(edit table: LinkTable, others: [Site], from: Size, to: Size) {
+  for other in others {
+    table.set(to, other.index, table.get(from, other.index))
+    table.set(from, other.index, none)
+  }
 }

@@ -1,0 +1,163 @@
+import neighbors {
+  Change, NoSuchPoint, Point, Refusal, Setting, Skeleton, gabriel, relative_neighborhood,
+}
+import ./layouts { Layout }
+
+fn written(changes: [Change]) -> Text {
+  changes
+    .map(change => "{change.a}-{change.b}: {name(change.before)} to {name(change.after)}")
+    .join("; ")
+}
+
+fn name(last: Setting?) -> Text {
+  if last is some(setting) { "{setting}" } else { "none" }
+}
+
+fn three_points() -> Skeleton { Skeleton([Point(0, 0), Point(10, 0), Point(5, 6)]) }
+
+fn five_points() -> Skeleton {
+  Skeleton([Point(0, 0), Point(10, 0), Point(5, 6), Point(15, 8), Point(20, 0)])
+}
+
+test "an added point gets the next index, and shortens the link beside it" {
+  var skeleton = Skeleton([Point(0, 0), Point(10, 0)])
+  addition = skeleton.add(Point(5, 6))
+  expect addition.index == 2
+  expect written(addition.changes) == "0-1: 2 to 61/50; 0-2: none to 2; 1-2: none to 2"
+}
+
+test "a move reports only the pairs whose last setting changes" {
+  var skeleton = three_points()
+  expect skeleton.move(2, Point(5, 6)).is_empty()
+  expect written(skeleton.move(2, Point(5, 5))) == "0-1: 61/50 to 1"
+  expect written(skeleton.move(2, Point(5, 4))) == "0-1: 1 to none"
+}
+
+test "a removal is reported by the old indexes" {
+  var skeleton = five_points()
+  removal = skeleton.remove(1)
+  expect removal.renumbered == 4
+  expect written(removal.changes)
+    == "0-1: 61/50 to none; 1-2: 2 to none; 1-3: 2 to none; 1-4: 89/50 to none; 2-3: 61/38 to 2"
+  expect skeleton.points == [Point(0, 0), Point(20, 0), Point(5, 6), Point(15, 8)]
+  expect skeleton.links(gabriel).map(link => "{link.a}-{link.b} to {link.last_setting}")
+    == ["0-2 to 2", "1-3 to 2", "2-3 to 2"]
+}
+
+test "a try changes nothing, and gives the report that the edit then does" {
+  var skeleton = five_points()
+  tried = skeleton.try_add(Point(10, 5))
+  expect written(tried.changes)
+    == "1-2: 2 to none; 1-3: 2 to none; 1-5: none to 2; "
+      + "2-3: 61/38 to none; 2-5: none to 2; 3-5: none to 2"
+  expect skeleton.points.size == 5
+  expect skeleton.neighbors_of(1, gabriel) == [0, 2, 3, 4]
+  expect skeleton.neighbors_of(1, relative_neighborhood) == [2, 3]
+  expect skeleton.add(Point(10, 5)) == tried
+}
+
+test "a renumbered point wins a tie between blockers by its new index" {
+  var skeleton = Skeleton([Point(50, 50), Point(0, 0), Point(10, 0), Point(5, 3), Point(5, -3)])
+  expect skeleton.explain(1, 2, gabriel) == :blocked(Refusal { blocker: 3, last_setting: none })
+  removal = skeleton.remove(0)
+  expect removal.renumbered == 4 and written(removal.changes) == "0-2: 2 to none"
+  expect skeleton.explain(1, 2, gabriel) == :blocked(Refusal { blocker: 0, last_setting: none })
+}
+
+test "a link only appears when the last copy of its blocker goes" {
+  var skeleton = Skeleton([Point(0, 0), Point(10, 0), Point(5, 0), Point(5, 0)])
+  first = skeleton.remove(2)
+  expect first.renumbered == 3
+  expect written(first.changes) == "0-2: 2 to none; 1-2: 2 to none; 2-3: 2 to none"
+
+  second = skeleton.remove(2)
+  expect second.renumbered is none
+  expect written(second.changes) == "0-1: none to 2; 0-2: 2 to none; 1-2: 2 to none"
+}
+
+test "a skeleton can start empty, reach the farthest places and be emptied" {
+  var skeleton = Skeleton([])
+  first = skeleton.add(Point(0, 0))
+  expect first.index == 0 and first.changes.is_empty()
+  expect written(skeleton.add(Point(1_000_000_000, 1_000_000_000)).changes) == "0-1: none to 2"
+  expect written(skeleton.add(Point(-1_000_000_000, -1_000_000_000)).changes) == "0-2: none to 2"
+  for _ in 0..3 { skeleton.remove(0) }
+  expect skeleton.points.is_empty() and skeleton.links(gabriel).is_empty()
+}
+
+test "an index that isn't a point is named, and nothing changes" {
+  var skeleton = three_points()
+  expect skeleton.remove(3) fails NoSuchPoint { index: 3 }
+  expect skeleton.remove(-1) fails NoSuchPoint { index: -1 }
+  expect skeleton.move(3, Point(1, 1)) fails NoSuchPoint { index: 3 }
+  expect skeleton.move(-1, Point(1, 1)) fails NoSuchPoint { index: -1 }
+  expect skeleton.try_remove(3) fails NoSuchPoint { index: 3 }
+  expect skeleton.try_move(-1, Point(1, 1)) fails NoSuchPoint { index: -1 }
+  expect skeleton.neighbors_of(3, gabriel) fails NoSuchPoint { index: 3 }
+  expect skeleton.points == three_points().points
+  expect skeleton.links(gabriel) == three_points().links(gabriel)
+}
+
+type Step = add | move | remove
+
+// Takes a step in the skeleton and in a plain list, and compares it with one that's built afresh.
+fn take_step(edit skeleton: Skeleton, step: Step, pick: Size, place: Point) {
+  var points = copy skeleton.points
+  index = pick % max(points.size, 1)
+  match if points.is_empty() { Step.add } else { step } {
+    :add => {
+      tried = skeleton.try_add(place)
+      expect skeleton.add(place) == tried
+      points.push(place)
+    }
+    :move => {
+      tried = skeleton.try_move(index, place)
+      expect skeleton.move(index, place) == tried
+      points[index] = place
+    }
+    :remove => {
+      tried = skeleton.try_remove(index)
+      expect skeleton.remove(index) == tried
+      points.swap_remove(index)
+    }
+  }
+
+  fresh = Skeleton(points)
+  expect skeleton.points == points and skeleton.links(gabriel) == fresh.links(gabriel)
+  if index >= points.size { return }
+  expect skeleton.neighbors_of(index, gabriel) == fresh.neighbors(gabriel)[index]
+  for other in 0..index {
+    expect skeleton.explain(index, other, Setting(3, 2))
+      == fresh.explain(index, other, Setting(3, 2))
+  }
+}
+
+test "each layout answers as if built afresh while it grows, mixes with others and is emptied" {
+  layout = each(Layout.all)
+  var skeleton = Skeleton([])
+  for at, place in layout.points(80, seed: 21) { take_step(edit skeleton, :add, at / 2, place) }
+  for at, place in layout.points(60, seed: 22) {
+    stray = Layout.all[at / 4 % Layout.all.size].points(1, seed: at)[0]
+    take_step(edit skeleton, Step.all[at % 3], 37 * at, if at % 4 == 0 { stray } else { place })
+  }
+
+  for at in 0..80 { take_step(edit skeleton, :remove, 37 * at, Point(0, 0)) }
+  expect skeleton.points.is_empty()
+}
+
+type Small = Int where -4 <= it <= 4
+type Place = small(Small, Small) | anywhere(Point)
+type Steps = List<(Step, Size, Place)> where it.size <= 30
+type Start = Int where 0 <= it <= 30
+
+test "any run of edits answers as if built afresh" (start: Start, steps: Steps) {
+  var skeleton = Skeleton(Layout.lattice.points(start, seed: 23))
+  for (step, pick, place) in steps {
+    point = match place {
+      :small(x, y) => Point { x, y }
+      :anywhere(anywhere) => anywhere
+    }
+
+    take_step(edit skeleton, step, pick, point)
+  }
+}
