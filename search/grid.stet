@@ -58,6 +58,14 @@ spec fn are_apart(cells: [Cell]) -> Bool {
 
 pub spec fn has_no_repeats(sites: [Site]) -> Bool { sites.all_distinct(site => site) }
 
+pub spec fn Cell.has_distinct_indexes(self) -> Bool {
+  every one: Site {
+    every other: Site {
+      if @holds(one) and @holds(other) and one.index == other.index { one == other }
+    }
+  }
+}
+
 pub spec fn Cell.holds_exactly(self, points: [Point]) -> Bool {
   points.size <= 1 << 56 and every site: Site {
     @holds(site) == (site.index < points.size and points[site.index] == site.point)
@@ -75,9 +83,9 @@ pub fn of(points: [Point]) -> Cell {
 fn cell_of(take sites: List<Site>) -> Cell {
   proved require is_rising(sites)
   claim every site: Site { result.holds(site) == (old sites).has(site) }
-  claim is_tight(result.bounds, old sites)
+  claim result.level <= level_of(bounds_of(old sites))
   claim terminates
-  decreases sites.size
+  decreases level_of(bounds_of(sites))
 
   bounds = bounds_of(sites)
   level = level_of(bounds)
@@ -91,9 +99,12 @@ fn cell_of(take sites: List<Site>) -> Cell {
     }
 
     invariant are_apart(parts)
+    invariant every part in parts { part.level < level }
 
     members = sites.filter(site => quarter_of(level, site.point) == quarter)
-    if not members.is_empty() { parts.push(cell_of(members)) }
+    if members.is_empty() { continue }
+    proof quarter_has_lower_level(bounds, quarter, members)
+    parts.push(cell_of(members))
   }
 
   Cell { level, bounds, sites: [], parts }
@@ -101,14 +112,32 @@ fn cell_of(take sites: List<Site>) -> Cell {
 
 fn leaf_of(take sites: List<Site>) -> Cell {
   proved require is_rising(sites)
+  claim every site: Site { result.holds(site) == (old sites).has(site) }
 
   Cell { level: 0, bounds: bounds_of(sites), sites, parts: [] }
 }
 
 // This and `excluding` give the very cell that `of` would build, so edits can't wear a grid down.
+// allow(deep-input): `cells_are_shallow` proves that cells nest at most 32 deep.
 pub fn Cell.including(take self, site: Site) -> Cell {
+  proved require every other: Site {
+    if @holds(other) { other.index != site.index }
+  }
+
+  claim every other: Site {
+    result.holds(other) == ((old self).holds(other) or other == site)
+  }
+
+  claim result.level <= (old self).level_with(site.point)
+  claim terminates
+  decreases @level
+
   if @parts.is_empty() {
-    return cell_of((@sites + [site]).sorted_by(each => each.index))
+    var sites = copy @sites
+    sites.insert(sites.partition_point(other => other.index < site.index), site)
+    prove every other in sites { other == site or @holds(other) }
+    proof level_rises_with_bounds(sites, @bounds.including(site.point))
+    return cell_of(sites)
   }
 
   level = @level_with(site.point)
@@ -121,33 +150,74 @@ pub fn Cell.including(take self, site: Site) -> Cell {
   joined(level, parts)
 }
 
+// allow(deep-input): `cells_are_shallow` proves that cells nest at most 32 deep.
 pub fn Cell.excluding(take self, site: Site) -> Cell {
+  proved require @has_distinct_indexes()
+  claim every other: Site {
+    result.holds(other) == ((old self).holds(other) and other != site)
+  }
+
+  claim result.level <= old @level
   claim terminates
+  decreases @level
 
   if not @bounds.has(site.point) { return self }
   if @parts.is_empty() { return leaf_of(@sites.filter(other => other != site)) }
 
   var parts = List<Cell>()
-  for part in take @parts {
+  spec before = @parts
+  for at, part in take @parts {
+    invariant every other: Site {
+      (any kept in parts { kept.holds(other) })
+        == (other != site and any i in 0..at { before[i].holds(other) })
+    }
+
+    invariant are_apart(parts)
+    invariant every kept in parts { kept.level < old @level }
+
     rest = part.excluding(site)
     if not (rest.sites.is_empty() and rest.parts.is_empty()) { parts.push(rest) }
   }
 
-  if parts.all(part => part.parts.is_empty())
-      and parts.sum(part => part.sites.size) <= cell_capacity {
-    return leaf_of(parts.flat_map(part => part.sites).sorted_by(each => each.index))
-  }
+  if parts.size == 1 { return parts.remove(0) }
+  cell = joined(@level, parts)
+  if cell.is_crowded() { cell } else { merged(cell) }
+}
 
-  if parts.size == 1 { parts.remove(0) } else { joined(@level, parts) }
+// Whether a cell that has parts holds too many sites to do without them.
+fn Cell.is_crowded(self) -> Bool {
+  @parts.any(part => not part.parts.is_empty())
+    or @parts.sum(part => i128(part.sites.size)) > cell_capacity
+}
+
+fn merged(cell: Cell) -> Cell {
+  proved require cell.has_distinct_indexes()
+  claim result.level == 0 and every site: Site { result.holds(site) == cell.holds(site) }
+
+  sites = cell.all_sites().sorted_by(site => site.index)
+  prove has_no_repeats(sites)
+  prove every site in sites { cell.holds(site) }
+  leaf_of(sites)
 }
 
 fn Cell.level_with(self, point: Point) -> Level { max(@level, level_of(@bounds.including(point))) }
 
 // The cell whose parts are these, which are in different quarters of a square at the level.
 fn joined(level: Level, take parts: List<Cell>) -> Cell {
+  proved require are_apart(parts), every part in parts { part.level < level }
+  claim every site: Site {
+    result.holds(site) == any part in old parts { part.holds(site) }
+  }
+
+  claim result.level == level
+
   parts.sort_by(part => quarter_of(level, part.bounds.low))
-  var bounds = parts[0].bounds
-  for part in parts {
+  var bounds = parts.first()?.bounds else bounds_of([])
+  for at, part in parts {
+    invariant every i in 0..at {
+      bounds.has(parts[i].bounds.low) and bounds.has(parts[i].bounds.high)
+    }
+
     bounds = bounds.including(part.bounds.low).including(part.bounds.high)
   }
 
@@ -175,15 +245,20 @@ spec fn is_tight(bounds: Bounds, sites: [Site]) -> Bool {
 
 // The level of the smallest square that has the bounds inside it.
 fn level_of(bounds: Bounds) -> Level {
-  x_bits = offset(bounds.low.x) ^ offset(bounds.high.x)
-  y_bits = offset(bounds.low.y) ^ offset(bounds.high.y)
-  (x_bits | y_bits).bit_width()
+  max(axis_level(bounds.low.x, bounds.high.x), axis_level(bounds.low.y, bounds.high.y))
+}
+
+fn axis_level(low: Coordinate, high: Coordinate) -> Level {
+  (offset(low) ^ offset(high)).bit_width()
 }
 
 // Which quarter a point is in, of the square around it at a level.
 fn quarter_of(level: Level, point: Point) -> Int {
-  half = (1 << level) / 2
-  Int((offset(point.x) & half) != 0) + 2 * Int((offset(point.y) & half) != 0)
+  Int(is_in_upper_half(level, point.x)) + 2 * Int(is_in_upper_half(level, point.y))
+}
+
+fn is_in_upper_half(level: Level, coordinate: Coordinate) -> Bool {
+  (offset(coordinate) & ((1 << level) >> 1)) != 0
 }
 
 // The distance from the outermost square's edge.
@@ -233,4 +308,46 @@ proof fn nests_within_level(cell: Cell, level: Level) {
   prove every part in cell.parts { nests_within(part, level) } by {
     nests_within_level(part, level - 1)
   }
+}
+
+proof fn level_rises_with_bounds(sites: [Site], outer: Bounds) {
+  require not sites.is_empty(), every site in sites { outer.has(site.point) }
+  claim level_of(bounds_of(sites)) <= level_of(outer)
+
+  inner = bounds_of(sites)
+  range_within(outer.low.x, inner.low.x, inner.high.x, outer.high.x, level_of(outer))
+  range_within(outer.low.y, inner.low.y, inner.high.y, outer.high.y, level_of(outer))
+}
+
+proof fn quarter_has_lower_level(outer: Bounds, quarter: Int, sites: [Site]) {
+  require level_of(outer) > 0, not sites.is_empty()
+  require every site in sites {
+    outer.has(site.point) and quarter_of(level_of(outer), site.point) == quarter
+  }
+
+  claim level_of(bounds_of(sites)) < level_of(outer)
+
+  inner = bounds_of(sites)
+  range_within(outer.low.x, inner.low.x, inner.high.x, outer.high.x, level_of(outer))
+  range_within(outer.low.y, inner.low.y, inner.high.y, outer.high.y, level_of(outer))
+}
+
+proof fn range_within(
+  first: Coordinate,
+  low: Coordinate,
+  high: Coordinate,
+  last: Coordinate,
+  level: Level,
+) {
+  require first <= low <= high <= last, axis_level(first, last) <= level
+  claim axis_level(low, high) <= level
+  claim if level > 0 and is_in_upper_half(level, low) == is_in_upper_half(level, high) {
+    axis_level(low, high) < level
+  }
+
+  prove (offset(first) ^ offset(last)) < 1 << level
+  prove (offset(low) ^ offset(high)) < 1 << level by bits
+  prove if level > 0 and is_in_upper_half(level, low) == is_in_upper_half(level, high) {
+    (offset(low) ^ offset(high)) < 1 << (level - 1)
+  } by bits
 }
