@@ -14,8 +14,22 @@ pub data Removal { renumbered: Size?, changes: List<Change> }
 
 // Adds a point, which gets the next index.
 pub fn Skeleton.add(edit self, point: Point) -> ignorable Addition {
+  claim terminates
+  claim never panics except ["deep recursion"]
+  claim @points == old @points + [point]
+  claim result == (old self).try_add(point)
+
   addition = @try_add(point)
+  spec before = self
   record(edit @table, addition.changes)
+  proof report_updates_the_record(
+    before.table,
+    @table,
+    addition.changes,
+    @points,
+    @points + [point],
+    none,
+  )
   @root = @root.including(Site { index: addition.index, point })
   @points.push(point)
   addition
@@ -24,9 +38,25 @@ pub fn Skeleton.add(edit self, point: Point) -> ignorable Addition {
 // Moves a point, which keeps its index.
 pub fn Skeleton.move(edit self, index: Int, point: Point) -> ignorable List<Change>
     fails NoSuchPoint {
+  claim terminates
+  claim never panics except ["deep recursion"]
+  claim succeeds == (0 <= index < (old @points).size)
+  claim if fails problem { problem.index == index and identical(self, old self) }
+  claim if succeeds { @points == (old @points).with_item_at(index, point) }
+  claim if succeeds { result == (old self).try_move(index, point) }
+
   site = @site(index)
   changes = @try_move(index, point)
+  spec before = self
   record(edit @table, changes)
+  proof report_updates_the_record(
+    before.table,
+    @table,
+    changes,
+    @points,
+    @points.with_item_at(index, point),
+    none,
+  )
   @root = @root.excluding(site).including(Site { index, point })
   @points[index] = point
   changes
@@ -34,13 +64,25 @@ pub fn Skeleton.move(edit self, index: Int, point: Point) -> ignorable List<Chan
 
 // Removes a point. The last point takes over its index, unless it was itself the last.
 pub fn Skeleton.remove(edit self, index: Int) -> ignorable Removal fails NoSuchPoint {
+  claim terminates
+  claim never panics except ["deep recursion"]
+  claim succeeds == (0 <= index < (old @points).size)
+  claim if fails problem { problem.index == index and identical(self, old self) }
+  claim if succeeds { @points == (old @points).swap_removed(index) }
+  claim if succeeds { result == (old self).try_remove(index) }
+
   site = @site(index)
   removal = @try_remove(index)
+  spec before = self
+  spec after = @points.swap_removed(index)
   record(edit @table, removal.changes)
+  proof report_updates_the_record(before.table, @table, removal.changes, @points, after, index)
   @root = @root.excluding(site)
   if removal.renumbered is some(last) {
     point = @points[last]
-    renumber(edit @table, candidates.around(@root, point), last, index)
+    others = candidates.around(@root, point)
+    proof last_point_can_be_renumbered(@table, @root, @points, index, others)
+    renumber(edit @table, others, last, index)
     @root = @root.excluding(Site { index: last, point }).including(Site { index, point })
   }
 
@@ -50,16 +92,45 @@ pub fn Skeleton.remove(edit self, index: Int) -> ignorable Removal fails NoSuchP
 
 // What `add` would report.
 pub fn Skeleton.try_add(self, point: Point) -> Addition {
+  claim terminates
+  claim never panics except ["deep recursion"]
+  claim result.index == @points.size
+  claim is_report(result.changes, @points, @points + [point], none)
+
   Addition { index: @points.size, changes: @changes(@points.size, point) }
 }
 
 // What `move` would report.
 pub fn Skeleton.try_move(self, index: Int, point: Point) -> List<Change> fails NoSuchPoint {
+  claim terminates
+  claim never panics except ["deep recursion"]
+  claim succeeds == (0 <= index < @points.size)
+  claim if fails problem { problem.index == index }
+  claim if succeeds {
+    is_report(result, @points, @points.with_item_at(index, point), none)
+  }
+
   @changes(@site(index).index, point)
 }
 
 // What `remove` would report.
 pub fn Skeleton.try_remove(self, index: Int) -> Removal fails NoSuchPoint {
+  claim terminates
+  claim never panics except ["deep recursion"]
+  claim succeeds == (0 <= index < @points.size)
+  claim if fails problem { problem.index == index }
+  claim if succeeds {
+    is_report(result.changes, @points, @points.swap_removed(index), index)
+  }
+
+  claim if succeeds {
+    if index == @points.size - 1 {
+      result.renumbered is none
+    } else {
+      result.renumbered == @points.size - 1
+    }
+  }
+
   changes = @changes(@site(index).index, none)
   last = @points.size - 1
   Removal { renumbered: if index < last { last } else { none }, changes }
@@ -67,33 +138,83 @@ pub fn Skeleton.try_remove(self, index: Int) -> Removal fails NoSuchPoint {
 
 // What would change if the point at an index, which may be the next one, were at a place or gone.
 fn Skeleton.changes(self, index: Size, place: Point?) -> List<Change> {
+  proved require is_edit(@points, index, place)
+  claim is_report(
+    result,
+    @points,
+    edited(@points, index, place),
+    if place is none { index } else { none },
+  )
+
   var pairs = List<(Size, Size)>()
-  if @points.get(index) is some(point) { pairs.append(pairs_at(@root, index, point)) }
-  if place is some(point) { pairs.append(pairs_at(@root, index, point)) }
+  if @points.get(index) is some(point) { pairs.append(@pairs_at(index, point)) }
+  if place is some(point) { pairs.append(@pairs_at(index, point)) }
   pairs.sort()
   pairs.dedup()
 
+  prove every pair in pairs { pair.0 < pair.1 }
+  prove every j in 0..pairs.size {
+    every i in 0..j { pairs[i] < pairs[j] }
+  }
+
+  prove covers_changes(pairs, @points, index, @points.get(index))
+  prove covers_changes(pairs, @points, index, place)
+
   var changes = List<Change>()
-  for (a, b) in pairs {
+  for at, (a, b) in pairs {
+    invariant are_in_order(changes)
+    invariant every change in changes {
+      (any i in 0..at { pairs[i] == (change.a, change.b) })
+        and change.before != change.after
+        and change.before == @table.get(change.a, change.b)
+        and lasts_with(@points, index, place, change.a, change.b, change.after)
+    }
+
+    invariant every i in 0..at {
+      lists(changes, pairs[i].0, pairs[i].1)
+        or lasts_with(
+          @points,
+          index,
+          place,
+          pairs[i].0,
+          pairs[i].1,
+          @table.get(pairs[i].0, pairs[i].1),
+        )
+    }
+
     before = @table.get(a, b)
     after = @last_setting_after(index, place, a, b)
     if before != after { changes.push(Change { a, b, before, after }) }
   }
 
+  proof changes_are_the_report(@table, @points, index, place, pairs, changes)
   changes
 }
 
 // The pairs whose links may depend on the point at an index being at a place, including its own.
-fn pairs_at(root: Cell, index: Size, place: Point) -> List<(Size, Size)> {
-  others = candidates.around(root, place, ignored: index)
-  others.map(other => (min(index, other.index), max(index, other.index)))
-    + affected.pairs(root, place, ignored: index)
+fn Skeleton.pairs_at(self, index: Size, place: Point) -> List<(Size, Size)> {
+  claim every pair in result { pair.0 < pair.1 }
+  claim covers_changes(result, @points, index, place)
+
+  others = candidates.around(@root, place, ignored: index)
+  own = others.map(other => link_table.pair_of(index, other.index))
+  nearby = affected.pairs(@root, place, ignored: index)
+  proof pairs_cover_changes(@root, @points, index, place, others, own + nearby)
+  own + nearby
 }
 
 fn Skeleton.last_setting_after(self, index: Size, place: Point?, a: Size, b: Size) -> Setting? {
+  claim lasts_with(@points, index, place, a, b, result)
+
   from = try if a == index { place } else { @points.get(a) }
   to = try if b == index { place } else { @points.get(b) }
   first = blockers.first(@root, from, to, :any_in_circle, ignored: index)
+  prove every setting: Setting {
+    is_clear_without(@points, index, from, to, setting)
+      == not blockers.clearance(first).is_below(Ratio.of(setting))
+  } by {
+    first_decides_without(@root, @points, index, from, to, first, setting)
+  }
 
   // The grid doesn't have the point at its new place, where it may be the first to enter.
   if place is some(point)
@@ -106,13 +227,109 @@ fn Skeleton.last_setting_after(self, index: Size, place: Point?, a: Size, b: Siz
 }
 
 fn record(edit table: LinkTable, changes: [Change]) {
-  for change in changes { table.set(change.a, change.b, change.after) }
+  proved require are_in_order(changes)
+  claim has_recorded(table, old table, changes)
+
+  for at, change in changes {
+    invariant every i in 0..at { table.get(changes[i].a, changes[i].b) == changes[i].after }
+    invariant every a: Size {
+      every b: Size {
+        a > b or table.get(a, b) == (old table).get(a, b) or lists(changes, a, b)
+      }
+    }
+
+    table.set(change.a, change.b, change.after)
+  }
 }
 
 // Hands a point's links to an index that has none. Its neighbors are all among the others.
 fn renumber(edit table: LinkTable, others: [Site], from: Size, to: Size) {
-  for other in others {
+  proved require can_renumber(table, others, from, to)
+  claim every a: Size {
+    every b: Size {
+      table.get(a, b) == (old table).get(swapped(a, from, to), swapped(b, from, to))
+    }
+  }
+
+  for at, other in others {
+    invariant every a: Size {
+      every b: Size {
+        a == from or a == to or b == from or b == to or table.get(a, b) == (old table).get(a, b)
+      }
+    }
+
+    invariant every b: Size {
+      if b != from and any i in 0..at { others[i].index == b } {
+        table.get(from, b) is none and table.get(to, b) == (old table).get(from, b)
+      } else {
+        table.get(from, b) == (old table).get(from, b) and table.get(to, b) is none
+      }
+    }
+
     table.set(to, other.index, table.get(from, other.index))
     table.set(from, other.index, none)
+  }
+}
+
+// The claims above are written in these terms.
+
+// Whether the changes are exactly the pairs whose last settings differ between two lists of points,
+// in order. `removed` is the index that the last point took over, if one was removed.
+pub spec fn is_report(changes: [Change], before: [Point], after: [Point], removed: Size?) -> Bool {
+  opaque
+  are_in_order(changes)
+    and (every change in changes { is_true_change(change, before, after, removed) })
+    and every a: Size {
+      every b: Size {
+        every setting: Setting {
+          if a < b
+              and are_neighbors(before, a, b, setting)
+                != end_as_neighbors(after, removed, a, b, setting) {
+            lists(changes, a, b)
+          }
+        }
+      }
+    }
+}
+
+pub spec fn is_true_change(
+  change: Change,
+  before: [Point],
+  after: [Point],
+  removed: Size?,
+) -> Bool {
+  change.before != change.after and every setting: Setting {
+    reaches(change.before, setting) == are_neighbors(before, change.a, change.b, setting)
+      and reaches(change.after, setting)
+        == end_as_neighbors(after, removed, change.a, change.b, setting)
+  }
+}
+
+// Whether two points, named as they were before an edit, are neighbors after it. A removed point
+// trades indexes with the last one, and so is left past the end.
+pub spec fn end_as_neighbors(
+  after: [Point],
+  removed: Size?,
+  a: Size,
+  b: Size,
+  setting: Setting,
+) -> Bool {
+  index = removed else return are_neighbors(after, a, b, setting)
+  last = Size.of(after.size) else return false
+  are_neighbors(after, swapped(a, last, index), swapped(b, last, index), setting)
+}
+
+spec fn swapped(index: Size, one: Size, other: Size) -> Size {
+  if index == one { other } else if index == other { one } else { index }
+}
+
+spec fn lists(changes: [Change], a: Size, b: Size) -> Bool {
+  any change in changes { change.a == a and change.b == b }
+}
+
+spec fn are_in_order(changes: [Change]) -> Bool {
+  every j in 0..changes.size {
+    changes[j].a < changes[j].b
+      and every i in 0..j { (changes[i].a, changes[i].b) < (changes[j].a, changes[j].b) }
   }
 }

@@ -13,7 +13,7 @@ import ./search/blockers { Blocker }
 import ./search/candidates
 import ./search/grid { Cell, Site }
 
-part edits, proofs/neighbors
+part edits, proofs/edits, proofs/neighbors
 
 // A point's coordinates run from -max_coordinate to max_coordinate. Make one with Point(x, y).
 pub type Point = plane.Point
@@ -74,13 +74,9 @@ pub fn Skeleton.new(points: [Point]) -> Skeleton {
 
   // In the grid's order, each search reads mostly the same cells as the one before.
   sites = root.all_sites()
-  prove sites.all_distinct(site => site.index)
   for at, site in sites {
     invariant every i in 0..at { has_links_from(points, links, sites[i].index) }
-    invariant has_each_pair_once(links)
-    invariant every link in links {
-      any i in 0..at { sites[i].index == link.a }
-    }
+    invariant every link in links { is_true_link(points, link) }
 
     links.append(links_from(points, root, site.index))
   }
@@ -92,7 +88,21 @@ pub fn Skeleton.new(points: [Point]) -> Skeleton {
   // The table fills fastest in order.
   links.sort_by(link => (link.a, link.b))
   var table = LinkTable()
-  for link in links { table.set(link.a, link.b, link.last_setting) }
+  for at, link in links {
+    invariant every a: Size {
+      every b: Size {
+        if table.get(a, b) is some(last) {
+          is_true_link(points, Link { a: min(a, b), b: max(a, b), last_setting: last })
+        }
+      }
+    }
+
+    invariant every i in 0..at { table.get(links[i].a, links[i].b) is not none }
+
+    table.set(link.a, link.b, link.last_setting)
+  }
+
+  proof true_links_are_the_record(table, points, links)
   Skeleton { points, root, table }
 }
 
@@ -147,7 +157,9 @@ pub fn Skeleton.neighbors_of(self, index: Int, setting: Setting) -> List<Size> f
   }
 
   site = @site(index)
-  others = candidates.around(@root, site.point).map(other => other.index)
+  found = candidates.around(@root, site.point)
+  proof neighbors_are_candidates(@root, @points, site, found)
+  others = found.map(other => other.index)
   others
     .filter(b => @table.get(site.index, b) is some(last) and not setting.is_wider_than(last))
     .sorted()
@@ -208,16 +220,11 @@ fn Skeleton.site(self, index: Int) -> Site fails NoSuchPoint {
 fn links_from(points: [Point], root: Cell, a: Size) -> List<Link> {
   proved require root.holds_exactly(points), a < points.size
   claim every link in result { link.a == a and is_true_link(points, link) }
-  claim has_each_pair_once(result)
   claim has_links_from(points, result, a)
 
   var links = List<Link>()
   others = candidates.around(root, points[a])
   for at, other in others {
-    invariant every link in links {
-      any i in 0..at { others[i].index == link.b }
-    }
-
     invariant every i in 0..at {
       if others[i].index > a and is_clear(points, points[a], others[i].point, gabriel) {
         has_link(links, a, others[i].index)
@@ -325,8 +332,6 @@ pub spec fn is_rising(indexes: [Size]) -> Bool {
 spec fn joins(links: [Link], a: Int, b: Int) -> Bool {
   has_link(links, a, b) or has_link(links, b, a)
 }
-
-spec fn has_each_pair_once(links: [Link]) -> Bool { links.all_distinct(link => (link.a, link.b)) }
 
 spec fn has_links_from(points: [Point], links: [Link], a: Size) -> Bool {
   every b in a + 1..points.size {

@@ -68,3 +68,49 @@ proof fn links_join_neighbors(points: [Point], setting: Setting, links: [Link]) 
     every b: Size { joins(links, a, b) == are_neighbors(points, a, b, setting) }
   }
 }
+
+proof fn true_links_are_the_record(table: LinkTable, points: [Point], links: [Link]) {
+  require every a: Size {
+    every b: Size {
+      if table.get(a, b) is some(last) {
+        is_true_link(points, Link { a: min(a, b), b: max(a, b), last_setting: last })
+      }
+    }
+  }
+
+  require every link in links { table.get(link.a, link.b) is not none }
+  require every a, _ in points { has_links_from(points, links, a) }
+  claim records(table, points)
+
+  prove every a: Size {
+    every b: Size {
+      every setting: Setting {
+        reaches(table.get(a, b), setting) == are_neighbors(points, a, b, setting)
+      }
+    }
+  } by {
+    (low, high) = (min(a, b), max(a, b))
+    prove table.get(a, b) == table.get(low, high)
+    prove are_neighbors(points, a, b, setting) == are_neighbors(points, low, high, setting)
+    if are_neighbors(points, low, high, setting) {
+      narrower_is_clear(points, points[low], points[high], gabriel, setting)
+      prove has_link(links, low, high)
+    }
+  }
+}
+
+proof fn neighbors_are_candidates(root: Cell, points: [Point], site: Site, found: [Site]) {
+  require root.holds_exactly(points), root.holds(site)
+  require every other in found { root.holds(other) }
+  require candidates.covers_cell(found, site.point, root, none)
+  claim every b: Size {
+    every setting: Setting {
+      if are_neighbors(points, site.index, b, setting) {
+        found.has(Site { index: b, point: points[b] })
+      }
+    }
+  } by {
+    narrower_is_clear(points, site.point, points[b], gabriel, setting)
+    prove root.holds(Site { index: b, point: points[b] })
+  }
+}

@@ -1,0 +1,383 @@
+// Lemmas that turn what the searches find into facts about an edit's report.
+//
+// Every edit puts the point at an index at a place, or takes it away if the place is none. So the
+// points before and after are both "the others, with that one somewhere".
+
+part of neighbors
+
+spec fn is_edit(points: [Point], index: Size, place: Point?) -> Bool {
+  index < points.size or (index == points.size and place is not none)
+}
+
+spec fn edited(points: [Point], index: Size, place: Point?) -> [Point] {
+  if index >= points.size {
+    return if place is some(point) { points + [point] } else { points }
+  }
+
+  if place is some(point) { points.with_item_at(index, point) } else { points.swap_removed(index) }
+}
+
+spec fn is_clear_without(
+  points: [Point],
+  index: Size,
+  a: Point,
+  b: Point,
+  setting: Setting,
+) -> Bool {
+  every at, point in points { at == index or not is_inside(a, b, setting, point) }
+}
+
+spec fn is_clear_with(
+  points: [Point],
+  index: Size,
+  place: Point?,
+  a: Size,
+  b: Size,
+  setting: Setting,
+) -> Bool {
+  from = (if a == index { place } else { points.get(a) }) else return false
+  to = (if b == index { place } else { points.get(b) }) else return false
+  is_clear_without(points, index, from, to, setting)
+    and not (place is some(point) and is_inside(from, to, setting, point))
+}
+
+spec fn lasts_with(
+  points: [Point],
+  index: Size,
+  place: Point?,
+  a: Size,
+  b: Size,
+  last: Setting?,
+) -> Bool {
+  every setting: Setting {
+    reaches(last, setting) == is_clear_with(points, index, place, a, b, setting)
+  }
+}
+
+// Whether the pairs include all those that the point makes a difference to by being at a place.
+spec fn covers_changes(pairs: [(Size, Size)], points: [Point], index: Size, place: Point?) -> Bool {
+  every a: Size {
+    every b: Size {
+      if a < b and makes_difference(points, index, place, a, b) { pairs.has((a, b)) }
+    }
+  }
+}
+
+spec fn makes_difference(points: [Point], index: Size, place: Point?, a: Size, b: Size) -> Bool {
+  opaque
+
+  claim if place is none { not result }
+
+  any setting: Setting {
+    is_clear_with(points, index, place, a, b, setting)
+      != is_clear_with(points, index, none, a, b, setting)
+  }
+}
+
+spec fn has_recorded(table: LinkTable, earlier: LinkTable, changes: [Change]) -> Bool {
+  (every change in changes { table.get(change.a, change.b) == change.after }) and every a: Size {
+    every b: Size {
+      a > b or table.get(a, b) == earlier.get(a, b) or lists(changes, a, b)
+    }
+  }
+}
+
+// Whether the table is right for the points after an edit, by their indexes from before it.
+spec fn records_by_old_index(table: LinkTable, after: [Point], removed: Size?) -> Bool {
+  every a: Size {
+    every b: Size {
+      every setting: Setting {
+        reaches(table.get(a, b), setting) == end_as_neighbors(after, removed, a, b, setting)
+      }
+    }
+  }
+}
+
+spec fn can_renumber(table: LinkTable, others: [Site], from: Size, to: Size) -> Bool {
+  from != to
+    and others.all_distinct(other => other.index)
+    and (every other in others { other.index != to })
+    and table.get(from, from) is none
+    and (every b: Size { table.get(to, b) is none })
+    and every b: Size {
+      table.get(from, b) is none or any other in others { other.index == b }
+    }
+}
+
+proof fn first_decides_without(
+  root: Cell,
+  points: [Point],
+  index: Size,
+  a: Point,
+  b: Point,
+  first: Blocker?,
+  setting: Setting,
+) {
+  require root.holds_exactly(points), blockers.settles(root, a, b, index, first)
+  claim is_clear_without(points, index, a, b, setting)
+    == not blockers.clearance(first).is_below(Ratio.of(setting))
+
+  if not blockers.clearance(first).is_below(Ratio.of(setting)) {
+    prove every at, point in points { at == index or root.shows(Site { index: at, point }, index) }
+  }
+}
+
+proof fn pairs_cover_changes(
+  root: Cell,
+  points: [Point],
+  index: Size,
+  place: Point,
+  others: [Site],
+  pairs: [(Size, Size)],
+) {
+  require root.holds_exactly(points), candidates.covers_cell(others, place, root, index)
+  require every other in others {
+    root.shows(other, index) and pairs.has((min(index, other.index), max(index, other.index)))
+  }
+
+  require every a: Site {
+    every b: Site {
+      if a.index < b.index and affected.is_affected(root, place, index, a, b) {
+        pairs.has((a.index, b.index))
+      }
+    }
+  }
+
+  claim covers_changes(pairs, points, index, place)
+
+  prove every a: Size {
+    every b: Size {
+      every setting: Setting {
+        if a < b
+            and is_clear_with(points, index, place, a, b, setting)
+              != is_clear_with(points, index, none, a, b, setting) {
+          pairs.has((a, b))
+        }
+      }
+    }
+  } by {
+    if a == index or b == index {
+      other = if a == index { b } else { a }
+      prove is_clear_without(points, index, place, points[other], setting)
+      clear_site_is_candidate(root, points, index, place, others, other, setting)
+    } else {
+      prove affected.only_blocks(root, place, index, points[a], points[b], setting)
+      prove affected.is_affected(
+        root,
+        place,
+        index,
+        Site { index: a, point: points[a] },
+        Site { index: b, point: points[b] },
+      )
+    }
+  }
+}
+
+proof fn clear_site_is_candidate(
+  root: Cell,
+  points: [Point],
+  index: Size,
+  place: Point,
+  others: [Site],
+  b: Size,
+  setting: Setting,
+) {
+  require root.holds_exactly(points), candidates.covers_cell(others, place, root, index)
+  require every other in others { root.shows(other, index) }
+  require b < points.size, b != index, is_clear_without(points, index, place, points[b], setting)
+  claim others.has(Site { index: b, point: points[b] })
+
+  lens.wider_lens_has_more(place, points[b], Ratio.of(gabriel), Ratio.of(setting))
+  prove root.shows(Site { index: b, point: points[b] }, index)
+  prove every other in others { not is_inside(place, points[b], gabriel, other.point) }
+}
+
+proof fn neighbors_before(points: [Point], index: Size, a: Size, b: Size, setting: Setting) {
+  require a != b
+  claim are_neighbors(points, a, b, setting)
+    == is_clear_with(points, index, points.get(index), a, b, setting)
+}
+
+proof fn neighbors_after(
+  points: [Point],
+  index: Size,
+  place: Point?,
+  a: Size,
+  b: Size,
+  setting: Setting,
+) {
+  require is_edit(points, index, place), a != b, points.size <= 1 << 56
+
+  spec after = edited(points, index, place)
+  claim end_as_neighbors(after, if place is none { index } else { none }, a, b, setting)
+    == is_clear_with(points, index, place, a, b, setting)
+
+  prove every from: Point {
+    every to: Point {
+      is_clear(after, from, to, setting)
+        == (is_clear_without(points, index, from, to, setting)
+          and not (place is some(point) and is_inside(from, to, setting, point)))
+    }
+  } by {
+    clear_after(points, index, place, from, to, setting)
+  }
+}
+
+proof fn clear_after(
+  points: [Point],
+  index: Size,
+  place: Point?,
+  from: Point,
+  to: Point,
+  setting: Setting,
+) {
+  require is_edit(points, index, place)
+
+  spec after = edited(points, index, place)
+  claim is_clear(after, from, to, setting)
+    == (is_clear_without(points, index, from, to, setting)
+      and not (place is some(point) and is_inside(from, to, setting, point)))
+
+  prove every at, point in points { at == index or after.has(point) } by {
+    prove at == index or after[if at < after.size { at } else { index }] == point
+  }
+
+  prove if place is some(point) { after[index] == point }
+}
+
+proof fn changes_are_the_report(
+  table: LinkTable,
+  points: [Point],
+  index: Size,
+  place: Point?,
+  pairs: [(Size, Size)],
+  changes: [Change],
+) {
+  require records(table, points),
+    is_edit(points, index, place),
+    points.size <= 1 << 56,
+    are_in_order(changes)
+  require covers_changes(pairs, points, index, points.get(index)),
+    covers_changes(pairs, points, index, place)
+  require every change in changes {
+    change.before != change.after
+      and change.before == table.get(change.a, change.b)
+      and lasts_with(points, index, place, change.a, change.b, change.after)
+  }
+
+  require every pair in pairs {
+    lists(changes, pair.0, pair.1)
+      or lasts_with(points, index, place, pair.0, pair.1, table.get(pair.0, pair.1))
+  }
+
+  claim is_report(
+    changes,
+    points,
+    edited(points, index, place),
+    if place is none { index } else { none },
+  )
+
+  after = edited(points, index, place)
+  removed: Size? = if place is none { index } else { none }
+  prove every change in changes {
+    every setting: Setting {
+      reaches(change.after, setting)
+        == end_as_neighbors(after, removed, change.a, change.b, setting)
+    }
+  } by {
+    neighbors_after(points, index, place, change.a, change.b, setting)
+  }
+
+  prove every change in changes { is_true_change(change, points, after, removed) }
+  prove every a: Size {
+    every b: Size {
+      every setting: Setting {
+        if a < b
+            and are_neighbors(points, a, b, setting)
+              != end_as_neighbors(after, removed, a, b, setting) {
+          lists(changes, a, b)
+        }
+      }
+    }
+  } by {
+    neighbors_before(points, index, a, b, setting)
+    neighbors_after(points, index, place, a, b, setting)
+    prove makes_difference(points, index, place, a, b)
+      or makes_difference(points, index, points.get(index), a, b)
+    prove pairs.has((a, b))
+    prove not lasts_with(points, index, place, a, b, table.get(a, b))
+  }
+}
+
+proof fn report_updates_the_record(
+  earlier: LinkTable,
+  table: LinkTable,
+  changes: [Change],
+  before: [Point],
+  after: [Point],
+  removed: Size?,
+) {
+  require records(earlier, before),
+    is_report(changes, before, after, removed),
+    has_recorded(table, earlier, changes)
+  claim records_by_old_index(table, after, removed)
+
+  prove every a: Size {
+    every b: Size {
+      every setting: Setting {
+        reaches(table.get(a, b), setting) == end_as_neighbors(after, removed, a, b, setting)
+      }
+    }
+  } by {
+    (low, high) = (min(a, b), max(a, b))
+    prove table.get(a, b) == table.get(low, high)
+    prove end_as_neighbors(after, removed, a, b, setting)
+      == end_as_neighbors(after, removed, low, high, setting)
+    if changes.first_where(change => change.a == low and change.b == high) is some(change) {
+      prove is_true_change(change, before, after, removed)
+    } else {
+      prove not lists(changes, low, high)
+      prove are_neighbors(before, low, high, setting)
+        == end_as_neighbors(after, removed, low, high, setting)
+    }
+  }
+}
+
+proof fn last_point_can_be_renumbered(
+  table: LinkTable,
+  root: Cell,
+  points: [Point],
+  index: Size,
+  others: [Site],
+) {
+  require index < points.size - 1, points.size <= 1 << 56
+  require records_by_old_index(table, points.swap_removed(index), index)
+  require every site: Site {
+    root.holds(site)
+      == (site.index != index and site.index < points.size and points[site.index] == site.point)
+  }
+
+  require grid.has_no_repeats(others), every other in others { root.holds(other) }
+  require candidates.covers_cell(others, points[points.size - 1], root, none)
+  claim can_renumber(table, others, points.size - 1, index)
+
+  last = points.size - 1
+  prove every b: Size { table.get(index, b) is none } by {
+    prove not reaches(table.get(index, b), gabriel)
+  }
+
+  prove not reaches(table.get(last, last), gabriel)
+  prove every b: Size {
+    if table.get(last, b) is not none {
+      any other in others { other.index == b }
+    }
+  } by {
+    prove reaches(table.get(last, b), gabriel)
+    prove b != last
+    neighbors_after(points, index, none, last, b, gabriel)
+    prove is_clear_with(points, index, none, last, b, gabriel)
+    prove root.shows(Site { index: b, point: points[b] }, none)
+    prove every other in others { not is_inside(points[last], points[b], gabriel, other.point) }
+    prove others.has(Site { index: b, point: points[b] })
+  }
+}
