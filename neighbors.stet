@@ -286,7 +286,7 @@ pub spec fn lasts_until(points: [Point], a: Point, b: Point, last: Setting?) -> 
   every setting: Setting { is_clear(points, a, b, setting) == reaches(last, setting) }
 }
 
-spec fn reaches(last: Setting?, setting: Setting) -> Bool {
+pub spec fn reaches(last: Setting?, setting: Setting) -> Bool {
   last is some(widest) and not setting.is_wider_than(widest)
 }
 

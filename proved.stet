@@ -5,8 +5,9 @@ import ./geometry/fractions { Ratio }
 import ./geometry/lens
 import ./geometry/lowest_terms { lowest_terms_are_unique }
 import ./neighbors {
-  Point, Setting, Skeleton, gabriel, has_link, is_clear, is_first_to_enter, is_inside,
-  relative_neighborhood,
+  Change, Link, Point, Setting, Skeleton, are_neighbors, end_as_neighbors, gabriel, has_link,
+  is_clear, is_first_to_enter, is_inside, is_rising, is_true_change, is_true_link, lasts_until,
+  reaches, relative_neighborhood,
 }
 
 // The first four laws tie `is_inside` to the usual definitions, with none of the code's
@@ -126,6 +127,124 @@ pub proof fn graph_is_connected(
     // A link at the widest setting is there at every other.
     widening_only_removes_links(skeleton, setting, relative_neighborhood)
   }
+}
+
+// Every answer depends on the points alone, however the skeleton came by them. So one that's been
+// edited answers as one that's built afresh.
+pub proof fn same_points_give_same_links(one: Skeleton, other: Skeleton, setting: Setting) {
+  require one.points == other.points
+  claim one.links(setting) == other.links(setting)
+
+  (points, mine, theirs) = (one.points, one.links(setting), other.links(setting))
+  prove every link in mine { theirs.has(link) } by { link_is_listed(other, setting, link) }
+  prove every link in theirs { mine.has(link) } by { link_is_listed(one, setting, link) }
+  same_members_sorted(mine, theirs, (x, y) => (x.a, x.b) < (y.a, y.b))
+}
+
+pub fn same_points_give_same_neighbors(
+  one: Skeleton,
+  other: Skeleton,
+  setting: Setting,
+  index: Size,
+) -> Bool {
+  require one.points == other.points, index < one.points.size
+  claim succeeds and result
+
+  expected = other.neighbors(setting)[index]
+  listed = one.neighbors(setting)[index]
+  asked = one.neighbors_of(index, setting)
+  proof rising_lists_agree(listed, expected)
+  proof rising_lists_agree(asked, expected)
+  listed == expected and asked == expected
+}
+
+pub fn same_points_give_same_verdict(
+  one: Skeleton,
+  other: Skeleton,
+  a: Int,
+  b: Int,
+  setting: Setting,
+) -> Bool {
+  require one.points == other.points
+  claim if succeeds { result }
+
+  (mine, theirs) = (one.explain(a, b, setting), other.explain(a, b, setting))
+  spec points = one.points
+  if mine is :linked(x) and theirs is :linked(y) {
+    proof only_one_last_setting(points, points[a], points[b], x.last_setting, y.last_setting)
+  }
+
+  if mine is :blocked(x) and theirs is :blocked(y) {
+    proof only_one_last_setting(points, points[a], points[b], x.last_setting, y.last_setting)
+    proof only_one_enters_first(points, points[a], points[b], x.blocker, y.blocker)
+  }
+
+  mine == theirs
+}
+
+// A report has no pair that's linked at the same settings before and after.
+pub proof fn reported_pair_really_changed(
+  change: Change,
+  before: [Point],
+  after: [Point],
+  removed: Size?,
+) {
+  require is_true_change(change, before, after, removed)
+  claim any setting: Setting {
+    are_neighbors(before, change.a, change.b, setting)
+      != end_as_neighbors(after, removed, change.a, change.b, setting)
+  }
+
+  same_reach_is_same_setting(change.before, change.after)
+}
+
+proof fn link_is_listed(skeleton: Skeleton, setting: Setting, link: Link) {
+  require is_true_link(skeleton.points, link)
+  require is_clear(skeleton.points, skeleton.points[link.a], skeleton.points[link.b], setting)
+  claim skeleton.links(setting).has(link)
+
+  points = skeleton.points
+  prove has_link(skeleton.links(setting), link.a, link.b)
+  prove every other in skeleton.links(setting) {
+    if other.a == link.a and other.b == link.b { other == link }
+  } by {
+    only_one_last_setting(
+      points,
+      points[link.a],
+      points[link.b],
+      link.last_setting,
+      other.last_setting,
+    )
+  }
+}
+
+proof fn rising_lists_agree(one: [Size], other: [Size]) {
+  require is_rising(one), is_rising(other), every index: Size { one.has(index) == other.has(index) }
+  claim one == other
+
+  same_members_sorted(one, other, (x, y) => x < y)
+}
+
+proof fn only_one_last_setting(
+  points: [Point],
+  a: Point,
+  b: Point,
+  one: Setting?,
+  other: Setting?,
+) {
+  require lasts_until(points, a, b, one), lasts_until(points, a, b, other)
+  claim one == other
+
+  same_reach_is_same_setting(one, other)
+}
+
+proof fn same_reach_is_same_setting(one: Setting?, other: Setting?) {
+  claim one == other or any setting: Setting { reaches(one, setting) != reaches(other, setting) }
+
+  prove if one is some(last) { reaches(one, last) }
+  prove if other is some(last) { reaches(other, last) }
+
+  if one is some(x) and other is some(y) { settings_compare_by_value(x, y) }
 }
 
 pub proof fn settings_compare_by_value(one: Setting, other: Setting) {
