@@ -250,7 +250,7 @@ fn links_from(points: [Point], root: Cell, a: Size) -> List<Link> {
 // The widest setting that has a link, given the first point to enter its lens.
 fn last_setting(first: Blocker?) -> Setting? {
   proved require if first is some(blocker) {
-    blocker.entry.is_below(Ratio.of(relative_neighborhood))
+    blocker.entry.numerator < 2 * blocker.entry.denominator
   }
 
   claim every setting: Setting {
