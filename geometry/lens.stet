@@ -92,8 +92,10 @@ fn center_between(from: Coordinate, to: Coordinate, width: Ratio) -> Coordinate 
   proved require width.numerator <= 2 * width.denominator
   claim is_center(from, to, width, result)
 
-  scaled = i128(width.numerator) * (to - from) + width.denominator
-  from + Int(scaled.floor_div(2 * i128(width.denominator)))
+  // An i128's floor_div would be plainer, but it makes the prover's checker overflow.
+  scaled = i128(width.numerator) * (to - from).abs() + width.denominator
+  distance = Int(scaled / (2 * i128(width.denominator)))
+  if from <= to { from + distance } else { from - distance }
 }
 
 fn Disc.touches(self, bounds: Bounds, width: Ratio) -> Bool {
