@@ -153,33 +153,18 @@ fn Skeleton.changes(self, index: Size, place: Point?) -> List<Change> {
   pairs.dedup()
 
   prove every pair in pairs { pair.0 < pair.1 }
-  prove every j in 0..pairs.size {
-    every i in 0..j { pairs[i] < pairs[j] }
-  }
 
+  // A pair can only change if the point matters to it at its old place or at its new one.
   prove covers_changes(pairs, @points, index, @points.get(index))
   prove covers_changes(pairs, @points, index, place)
 
   var changes = List<Change>()
   for at, (a, b) in pairs {
-    invariant are_in_order(changes)
     invariant every change in changes {
       (any i in 0..at { pairs[i] == (change.a, change.b) })
         and change.before != change.after
         and change.before == @table.get(change.a, change.b)
         and lasts_with(@points, index, place, change.a, change.b, change.after)
-    }
-
-    invariant every i in 0..at {
-      lists(changes, pairs[i].0, pairs[i].1)
-        or lasts_with(
-          @points,
-          index,
-          place,
-          pairs[i].0,
-          pairs[i].1,
-          @table.get(pairs[i].0, pairs[i].1),
-        )
     }
 
     before = @table.get(a, b)
@@ -230,16 +215,7 @@ fn record(edit table: LinkTable, changes: [Change]) {
   proved require are_in_order(changes)
   claim has_recorded(table, old table, changes)
 
-  for at, change in changes {
-    invariant every i in 0..at { table.get(changes[i].a, changes[i].b) == changes[i].after }
-    invariant every a: Size {
-      every b: Size {
-        a > b or table.get(a, b) == (old table).get(a, b) or lists(changes, a, b)
-      }
-    }
-
-    table.set(change.a, change.b, change.after)
-  }
+  for change in changes { table.set(change.a, change.b, change.after) }
 }
 
 // Hands a point's links to an index that has none. Its neighbors are all among the others.

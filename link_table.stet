@@ -45,8 +45,6 @@ pub fn LinkTable.set(edit self, a: Size, b: Size, last: Setting?) {
   pair = pair_of(a, b)
   at = block_of(@blocks, pair)
   @blocks[at].set(pair, last)
-  prove are_in_order(@blocks)
-  prove is_updated(@blocks, old @blocks, pair, last)
   rebalance(edit @blocks, at)
 }
 
@@ -70,7 +68,6 @@ pub fn LinkTable.links(self, setting: Setting) -> List<Link> {
   var links = List<Link>()
   links.reserve(@link_count())
   for at, block in @blocks {
-    invariant is_in_order(links)
     invariant every link: Link {
       links.has(link)
         == (not setting.is_wider_than(link.last_setting)
@@ -167,9 +164,6 @@ fn rebalance(edit blocks: List<Block>, at: Size) {
     half = links.size / 2
     low = Block { start, links: links[..half] }
     high = Block { start: (links[half].a, links[half].b), links: links[half..] }
-    prove every link: Link {
-      links.has(link) == (low.links.has(link) or high.links.has(link))
-    }
 
     blocks[at] = low
     blocks.insert(at + 1, high)

@@ -88,7 +88,7 @@ pub fn Skeleton.new(points: [Point]) -> Skeleton {
   // The table fills fastest in order.
   links.sort_by(link => (link.a, link.b))
   var table = LinkTable()
-  for at, link in links {
+  for link in links {
     invariant every a: Size {
       every b: Size {
         if table.get(a, b) is some(last) {
@@ -96,8 +96,6 @@ pub fn Skeleton.new(points: [Point]) -> Skeleton {
         }
       }
     }
-
-    invariant every i in 0..at { table.get(links[i].a, links[i].b) is not none }
 
     table.set(link.a, link.b, link.last_setting)
   }
@@ -224,13 +222,7 @@ fn links_from(points: [Point], root: Cell, a: Size) -> List<Link> {
 
   var links = List<Link>()
   others = candidates.around(root, points[a])
-  for at, other in others {
-    invariant every i in 0..at {
-      if others[i].index > a and is_clear(points, points[a], others[i].point, gabriel) {
-        has_link(links, a, others[i].index)
-      }
-    }
-
+  for other in others {
     if other.index <= a { continue }
     first = blockers.first(root, points[a], other.point, :any_in_circle)
     last = last_setting(first)

@@ -136,6 +136,8 @@ pub proof fn same_points_give_same_links(one: Skeleton, other: Skeleton, setting
   claim one.links(setting) == other.links(setting)
 
   (points, mine, theirs) = (one.points, one.links(setting), other.links(setting))
+
+  // Both lists are in order, so it's enough that they have the same links.
   prove every link in mine { theirs.has(link) } by { link_is_listed(other, setting, link) }
   prove every link in theirs { mine.has(link) } by { link_is_listed(one, setting, link) }
   same_members_sorted(mine, theirs, (x, y) => (x.a, x.b) < (y.a, y.b))
@@ -176,6 +178,8 @@ pub fn same_points_give_same_verdict(
 
   if mine is :blocked(x) and theirs is :blocked(y) {
     proof only_one_last_setting(points, points[a], points[b], x.last_setting, y.last_setting)
+
+    // A tie goes to the lowest index, and not to the point that was there first.
     proof only_one_enters_first(points, points[a], points[b], x.blocker, y.blocker)
   }
 

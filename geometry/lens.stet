@@ -205,7 +205,11 @@ proof fn disc_has_half_circle(
   claim is_in_disc(end, other_end, width, point)
 
   (whole, along) = (from.squared_distance(to), from.dot(point, to))
+
+  // The point is level with some part of the diameter.
   prove 0 < along < whole
+
+  // So its power is a sum, with positive weights, of terms that are negative or 0.
   power_is_weighted_sum(end, other_end, width, from, to, point)
   sum_is_negative(
     power(end, other_end, width, point),

@@ -158,10 +158,8 @@ proof fn pairs_cover_changes(
   } by {
     if a == index or b == index {
       other = if a == index { b } else { a }
-      prove is_clear_without(points, index, place, points[other], setting)
       clear_site_is_candidate(root, points, index, place, others, other, setting)
     } else {
-      prove affected.only_blocks(root, place, index, points[a], points[b], setting)
       prove affected.is_affected(
         root,
         place,
@@ -188,7 +186,6 @@ proof fn clear_site_is_candidate(
   claim others.has(Site { index: b, point: points[b] })
 
   lens.wider_lens_has_more(place, points[b], Ratio.of(gabriel), Ratio.of(setting))
-  prove root.shows(Site { index: b, point: points[b] }, index)
   prove every other in others { not is_inside(place, points[b], gabriel, other.point) }
 }
 
@@ -211,38 +208,6 @@ proof fn neighbors_after(
   spec after = edited(points, index, place)
   claim end_as_neighbors(after, if place is none { index } else { none }, a, b, setting)
     == is_clear_with(points, index, place, a, b, setting)
-
-  prove every from: Point {
-    every to: Point {
-      is_clear(after, from, to, setting)
-        == (is_clear_without(points, index, from, to, setting)
-          and not (place is some(point) and is_inside(from, to, setting, point)))
-    }
-  } by {
-    clear_after(points, index, place, from, to, setting)
-  }
-}
-
-proof fn clear_after(
-  points: [Point],
-  index: Size,
-  place: Point?,
-  from: Point,
-  to: Point,
-  setting: Setting,
-) {
-  require is_edit(points, index, place)
-
-  spec after = edited(points, index, place)
-  claim is_clear(after, from, to, setting)
-    == (is_clear_without(points, index, from, to, setting)
-      and not (place is some(point) and is_inside(from, to, setting, point)))
-
-  prove every at, point in points { at == index or after.has(point) } by {
-    prove at == index or after[if at < after.size { at } else { index }] == point
-  }
-
-  prove if place is some(point) { after[index] == point }
 }
 
 proof fn changes_are_the_report(
@@ -284,11 +249,8 @@ proof fn changes_are_the_report(
       reaches(change.after, setting)
         == end_as_neighbors(after, removed, change.a, change.b, setting)
     }
-  } by {
-    neighbors_after(points, index, place, change.a, change.b, setting)
   }
 
-  prove every change in changes { is_true_change(change, points, after, removed) }
   prove every a: Size {
     every b: Size {
       every setting: Setting {
@@ -305,7 +267,6 @@ proof fn changes_are_the_report(
     prove makes_difference(points, index, place, a, b)
       or makes_difference(points, index, points.get(index), a, b)
     prove pairs.has((a, b))
-    prove not lasts_with(points, index, place, a, b, table.get(a, b))
   }
 }
 
@@ -330,16 +291,8 @@ proof fn report_updates_the_record(
     }
   } by {
     (low, high) = (min(a, b), max(a, b))
-    prove table.get(a, b) == table.get(low, high)
     prove end_as_neighbors(after, removed, a, b, setting)
       == end_as_neighbors(after, removed, low, high, setting)
-    if changes.first_where(change => change.a == low and change.b == high) is some(change) {
-      prove is_true_change(change, before, after, removed)
-    } else {
-      prove not lists(changes, low, high)
-      prove are_neighbors(before, low, high, setting)
-        == end_as_neighbors(after, removed, low, high, setting)
-    }
   }
 }
 
@@ -362,9 +315,6 @@ proof fn last_point_can_be_renumbered(
   claim can_renumber(table, others, points.size - 1, index)
 
   last = points.size - 1
-  prove every b: Size { table.get(index, b) is none } by {
-    prove not reaches(table.get(index, b), gabriel)
-  }
 
   prove not reaches(table.get(last, last), gabriel)
   prove every b: Size {
@@ -373,10 +323,7 @@ proof fn last_point_can_be_renumbered(
     }
   } by {
     prove reaches(table.get(last, b), gabriel)
-    prove b != last
     neighbors_after(points, index, none, last, b, gabriel)
-    prove is_clear_with(points, index, none, last, b, gabriel)
-    prove root.shows(Site { index: b, point: points[b] }, none)
     prove every other in others { not is_inside(points[last], points[b], gabriel, other.point) }
     prove others.has(Site { index: b, point: points[b] })
   }

@@ -90,11 +90,9 @@ proof fn true_links_are_the_record(table: LinkTable, points: [Point], links: [Li
     }
   } by {
     (low, high) = (min(a, b), max(a, b))
-    prove table.get(a, b) == table.get(low, high)
     prove are_neighbors(points, a, b, setting) == are_neighbors(points, low, high, setting)
     if are_neighbors(points, low, high, setting) {
       narrower_is_clear(points, points[low], points[high], gabriel, setting)
-      prove has_link(links, low, high)
     }
   }
 }

@@ -34,7 +34,6 @@ pub fn pairs(root: Cell, origin: Point, ignored: Size) -> List<(Size, Size)> {
   var pairs = List<(Size, Size)>()
   found = ends(root, origin, ignored)
   for at, a in found {
-    invariant every pair in pairs { pair.0 < pair.1 }
     invariant every i in 0..at {
       every b: Site {
         if found[i].index < b.index and is_affected(root, origin, ignored, found[i], b) {
@@ -96,7 +95,6 @@ fn Search.visit(edit self, cell: Cell) {
   if @rules_out(cell.bounds) { return }
   nearest_first = cell.sites.sorted_by(site => @origin.squared_distance(site.point))
   for at, site in nearest_first {
-    invariant @follows(old self, cell)
     invariant every i in 0..at {
       nearest_first[i].index == @ignored or covers(@found, @origin, nearest_first[i])
     }
@@ -109,8 +107,6 @@ fn Search.visit(edit self, cell: Cell) {
   nearest = cell.nearest_part(@origin) else return
   @visit(cell.parts[nearest])
   for at, part in cell.parts {
-    invariant @follows(old self, cell)
-    invariant every site in cell.sites { site.index == @ignored or covers(@found, @origin, site) }
     invariant @covers_cell(cell.parts[nearest]) and every i in 0..at { @covers_cell(cell.parts[i]) }
 
     if at != nearest { @visit(part) }

@@ -32,7 +32,6 @@ fn Search.visit(edit self, cell: Cell) {
 
   if @screens.any(screen => shades_all(screen, @origin, cell.bounds)) { return }
   nearest_first = cell.sites.sorted_by(site => @origin.squared_distance(site.point))
-  prove has_no_repeats(nearest_first)
   for at, site in nearest_first {
     invariant every i in at..nearest_first.size { not @found.has(nearest_first[i]) }
     invariant every i in 0..at {
@@ -45,8 +44,6 @@ fn Search.visit(edit self, cell: Cell) {
   nearest = cell.nearest_part(@origin) else return
   @visit(cell.parts[nearest])
   for at, part in cell.parts {
-    invariant @follows(old self, cell)
-    invariant has_no_repeats(@found)
     invariant every i in at..cell.parts.size { i == nearest or @has_none_from(cell.parts[i]) }
 
     if at != nearest { @visit(part) }

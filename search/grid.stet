@@ -98,9 +98,6 @@ fn cell_of(take sites: List<Site>) -> Cell {
         == (sites.has(site) and quarter_of(level, site.point) < quarter)
     }
 
-    invariant are_apart(parts)
-    invariant every part in parts { part.level < level }
-
     members = sites.filter(site => quarter_of(level, site.point) == quarter)
     if members.is_empty() { continue }
     proof quarter_has_lower_level(bounds, quarter, members)
@@ -135,7 +132,6 @@ pub fn Cell.including(take self, site: Site) -> Cell {
   if @parts.is_empty() {
     var sites = copy @sites
     sites.insert(sites.partition_point(other => other.index < site.index), site)
-    prove every other in sites { other == site or @holds(other) }
     proof level_rises_with_bounds(sites, @bounds.including(site.point))
     return cell_of(sites)
   }
@@ -172,9 +168,6 @@ pub fn Cell.excluding(take self, site: Site) -> Cell {
         == (other != site and any i in 0..at { before[i].holds(other) })
     }
 
-    invariant are_apart(parts)
-    invariant every kept in parts { kept.level < old @level }
-
     rest = part.excluding(site)
     if not (rest.sites.is_empty() and rest.parts.is_empty()) { parts.push(rest) }
   }
@@ -195,8 +188,6 @@ fn merged(cell: Cell) -> Cell {
   claim result.level == 0 and every site: Site { result.holds(site) == cell.holds(site) }
 
   sites = cell.all_sites().sorted_by(site => site.index)
-  prove has_no_repeats(sites)
-  prove every site in sites { cell.holds(site) }
   leaf_of(sites)
 }
 

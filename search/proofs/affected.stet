@@ -43,7 +43,6 @@ proof fn other_end_is_candidate(
     }
   } by {
     lens.wider_lens_has_more(a.point, b.point, Ratio.of(gabriel), Ratio.of(setting))
-    lens.wider_lens_has_more(a.point, b.point, Ratio.of(setting), Ratio.of(relative_neighborhood))
     prove every site in others { not shades(site.point, a.point, b.point) } by {
       candidates.shade_means_blocked(site.point, a.point, b.point)
     }
