@@ -67,7 +67,10 @@ fn time_edits(edit skeleton: Skeleton, indexes: [Int], places: [Point]) {
 }
 
 fn time_answers(skeleton: Skeleton) {
+  // The first call may have to get its result's memory from the system, which takes most of its
+  // time.
   time("links", () => skeleton.links(gabriel).size)
+  time("links again", () => skeleton.links(gabriel).size)
   time("neighbors", () => skeleton.neighbors(gabriel).size)
 
   count = skeleton.points.size
