@@ -15,6 +15,10 @@ import ./search/grid { Cell, Site }
 
 part edits, proofs/edits, proofs/neighbors
 
+// New links wait in batches, each of which is freed once it's in the table. With one list, they'd
+// all be in memory twice.
+const points_per_batch = 256
+
 // A point's coordinates run from -max_coordinate to max_coordinate. Make one with Point(x, y).
 pub type Point = plane.Point
 pub type PointOutOfRange = plane.PointOutOfRange
@@ -70,37 +74,39 @@ pub fn Skeleton.new(points: [Point]) -> Skeleton {
   claim result.points == points
 
   root = grid.of(points)
-  var links = List<Link>()
+  var batches = List.filled(points.size / points_per_batch + 1, List<Link>())
 
   // In the grid's order, each search reads mostly the same cells as the one before.
   sites = root.all_sites()
   for at, site in sites {
-    invariant every i in 0..at { has_links_from(points, links, sites[i].index) }
-    invariant every link in links { is_true_link(points, link) }
+    invariant batches.size == points.size / points_per_batch + 1
+    invariant every i in 0..at {
+      has_links_from(points, batches[sites[i].index / points_per_batch], sites[i].index)
+    }
 
-    links.append(links_from(points, root, site.index))
+    invariant every batch in batches {
+      every link in batch { is_true_link(points, link) }
+    }
+
+    batches[site.index / points_per_batch].append(links_from(points, root, site.index))
   }
 
-  prove every a, point in points { has_links_from(points, links, a) } by {
+  prove every a, point in points { has_links_from(points, batches[a / points_per_batch], a) } by {
     prove sites.has(Site { index: a, point })
   }
 
-  // The table fills fastest in order.
-  links.sort_by(link => (link.a, link.b))
+  spec found = batches
   var table = LinkTable()
-  for link in links {
-    invariant every a: Size {
-      every b: Size {
-        if table.get(a, b) is some(last) {
-          is_true_link(points, Link { a: min(a, b), b: max(a, b), last_setting: last })
-        }
-      }
+  for at, batch in take batches {
+    invariant has_only_true_links(table, points)
+    invariant every i in 0..at {
+      every link in found[i] { table.get(link.a, link.b) is not none }
     }
 
-    table.set(link.a, link.b, link.last_setting)
+    store(edit table, proof_only(points), batch)
   }
 
-  proof true_links_are_the_record(table, points, links)
+  proof true_links_are_the_record(table, points, found)
   Skeleton { points, root, table }
 }
 
@@ -212,6 +218,24 @@ pub fn Skeleton.explain(self, a: Int, b: Int, setting: Setting) -> Verdict fails
 fn Skeleton.site(self, index: Int) -> Site fails NoSuchPoint {
   point = @points.get(index) else fail NoSuchPoint { index }
   Site { index, point }
+}
+
+fn store(edit table: LinkTable, points: ProofOnly<List<Point>>, take links: List<Link>) {
+  proved require has_only_true_links(table, points),
+    every link in links { is_true_link(points, link) }
+  claim has_only_true_links(table, points)
+  claim every link in old links { table.get(link.a, link.b) is not none }
+  claim every a: Size {
+    every b: Size { table.get(a, b) is not none or (old table).get(a, b) is none }
+  }
+
+  // The table fills fastest in order.
+  links.sort_by(link => (link.a, link.b))
+  for link in links {
+    invariant has_only_true_links(table, points)
+
+    table.set(link.a, link.b, link.last_setting)
+  }
 }
 
 // The links that join a point to those with higher indexes, at the narrowest setting.
@@ -337,6 +361,16 @@ spec fn records(table: LinkTable, points: [Point]) -> Bool {
     every b: Size {
       every setting: Setting {
         reaches(table.get(a, b), setting) == are_neighbors(points, a, b, setting)
+      }
+    }
+  }
+}
+
+spec fn has_only_true_links(table: LinkTable, points: [Point]) -> Bool {
+  every a: Size {
+    every b: Size {
+      if table.get(a, b) is some(last) {
+        is_true_link(points, Link { a: min(a, b), b: max(a, b), last_setting: last })
       }
     }
   }

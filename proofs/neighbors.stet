@@ -69,17 +69,13 @@ proof fn links_join_neighbors(points: [Point], setting: Setting, links: [Link]) 
   }
 }
 
-proof fn true_links_are_the_record(table: LinkTable, points: [Point], links: [Link]) {
-  require every a: Size {
-    every b: Size {
-      if table.get(a, b) is some(last) {
-        is_true_link(points, Link { a: min(a, b), b: max(a, b), last_setting: last })
-      }
-    }
+proof fn true_links_are_the_record(table: LinkTable, points: [Point], batches: [List<Link>]) {
+  require has_only_true_links(table, points), batches.size > points.size / points_per_batch
+  require every batch in batches {
+    every link in batch { table.get(link.a, link.b) is not none }
   }
 
-  require every link in links { table.get(link.a, link.b) is not none }
-  require every a, _ in points { has_links_from(points, links, a) }
+  require every a, _ in points { has_links_from(points, batches[a / points_per_batch], a) }
   claim records(table, points)
 
   prove every a: Size {
@@ -93,6 +89,7 @@ proof fn true_links_are_the_record(table: LinkTable, points: [Point], links: [Li
     prove are_neighbors(points, a, b, setting) == are_neighbors(points, low, high, setting)
     if are_neighbors(points, low, high, setting) {
       narrower_is_clear(points, points[low], points[high], gabriel, setting)
+      prove has_link(batches[low / points_per_batch], low, high)
     }
   }
 }
