@@ -79,7 +79,6 @@ pub fn Skeleton.new(points: [Point]) -> Skeleton {
   // In the grid's order, each search reads mostly the same cells as the one before.
   sites = root.all_sites()
   for at, site in sites {
-    invariant batches.size == points.size / points_per_batch + 1
     invariant every i in 0..at {
       has_links_from(points, batches[sites[i].index / points_per_batch], sites[i].index)
     }
@@ -98,7 +97,6 @@ pub fn Skeleton.new(points: [Point]) -> Skeleton {
   spec found = batches
   var table = LinkTable()
   for at, batch in take batches {
-    invariant has_only_true_links(table, points)
     invariant every i in 0..at {
       every link in found[i] { table.get(link.a, link.b) is not none }
     }
@@ -231,11 +229,7 @@ fn store(edit table: LinkTable, points: ProofOnly<List<Point>>, take links: List
 
   // The table fills fastest in order.
   links.sort_by(link => (link.a, link.b))
-  for link in links {
-    invariant has_only_true_links(table, points)
-
-    table.set(link.a, link.b, link.last_setting)
-  }
+  for link in links { table.set(link.a, link.b, link.last_setting) }
 }
 
 // The links that join a point to those with higher indexes, at the narrowest setting.

@@ -86,10 +86,8 @@ proof fn true_links_are_the_record(table: LinkTable, points: [Point], batches: [
     }
   } by {
     (low, high) = (min(a, b), max(a, b))
-    prove are_neighbors(points, a, b, setting) == are_neighbors(points, low, high, setting)
     if are_neighbors(points, low, high, setting) {
       narrower_is_clear(points, points[low], points[high], gabriel, setting)
-      prove has_link(batches[low / points_per_batch], low, high)
     }
   }
 }

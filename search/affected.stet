@@ -51,10 +51,8 @@ pub fn pairs(root: Cell, origin: Point, ignored: Size) -> List<(Size, Size)> {
       other_end_is_candidate(root, origin, ignored, a, b, others)
     }
 
-    spec before = pairs
     for seen, b in others {
       invariant every pair in pairs { pair.0 < pair.1 }
-      invariant every pair in before { pairs.has(pair) }
       invariant every i in 0..seen {
         if a.index < others[i].index and can_block(origin, a.point, others[i].point) {
           pairs.has((a.index, others[i].index))
