@@ -6,7 +6,7 @@
 import ./geometry/fractions { Setting }
 import ./neighbors { Link, has_link, is_in_order }
 
-const block_capacity = 512
+const block_capacity = 2048
 
 // Two indexes, with the lower first.
 pub type Pair = (Size, Size)

@@ -14,16 +14,16 @@ test "a pair can be set, changed and dropped from either end" {
 }
 
 test "blocks are split as they fill and dropped as they empty, in any order" {
-  stride = each(1, 7, 1999)
+  stride = each(1, 7, 7999)
   var table = LinkTable()
-  for at in 0..2000 { table.set(at * stride % 2000, 2000, gabriel) }
+  for at in 0..8000 { table.set(at * stride % 8000, 8000, gabriel) }
   expect table.links(gabriel)
-    == List.filled_by(2000, a => Link { a, b: 2000, last_setting: gabriel })
+    == List.filled_by(8000, a => Link { a, b: 8000, last_setting: gabriel })
   expect 4 <= table.blocks.size <= 8
 
-  for at in 0..2000 {
-    expect table.get(2000, at * stride % 2000) == gabriel
-    table.set(at * stride % 2000, 2000, none)
+  for at in 0..8000 {
+    expect table.get(8000, at * stride % 8000) == gabriel
+    table.set(at * stride % 8000, 8000, none)
   }
 
   expect table == LinkTable()
