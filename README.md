@@ -45,31 +45,111 @@ At 3/2, point 2 blocks 0-1
 | `Skeleton(points)` | Does the work once, for all settings. Points are then named by their indexes. |
 | `skeleton.links(setting)` | The graph, as `Link { a, b, last_setting }` with `a < b`, in order. A link is there up to and including its `last_setting`, which is 2 if it never disappears. |
 | `skeleton.neighbors(setting)` | The same graph, as a sorted list of neighbors for each point. |
+| `skeleton.neighbors_of(index, setting)` | One point's neighbors, in rising order, without making the other lists. It fails with `NoSuchPoint { index }` unless the index is a point's. |
 | `skeleton.explain(a, b, setting)` | `:linked(Link)`, or `:blocked(Refusal { blocker, last_setting })`, whose `last_setting` is none if the pair is never linked. It fails with `BadPair` unless `a` and `b` are two different indexes of points. |
 
 demo/main.stet plans footpaths between villages, and demo/picture.stet prints an SVG of the three
 graphs side by side.
 
+Points at the same place stay separate points. They're linked to each other, and have the same links
+to the rest.
+
+## Editing
+A skeleton can be edited, and each edit reports which links it changed, for all settings at once.
+Any valid place will do, and a skeleton may start empty or be emptied.
+
+```stet
+import geo/neighbors { Change, Point, Setting, Skeleton }
+
+fn name(last: Setting?) -> Text { if last is some(setting) { "{setting}" } else { "none" } }
+
+fn show(changes: [Change]) {
+  for change in changes {
+    Console.print("  {change.a}-{change.b}: {name(change.before)} to {name(change.after)}")
+  }
+}
+
+fn main() {
+  var skeleton = Skeleton([Point(0, 0), Point(10, 0)])
+  addition = skeleton.add(Point(5, 6))
+  Console.print("Added point {addition.index}")
+  show(addition.changes)
+
+  Console.print("If it moved to (5, 4)")
+  show(skeleton.try_move(2, Point(5, 4)))
+
+  removal = skeleton.remove(0)
+  if removal.renumbered is some(last) { Console.print("Removed point 0, and {last} is now 0") }
+  show(removal.changes)
+}
+```
+```text
+Added point 2
+  0-1: 2 to 61/50
+  0-2: none to 2
+  1-2: none to 2
+If it moved to (5, 4)
+  0-1: 61/50 to none
+Removed point 0, and 2 is now 0
+  0-1: 61/50 to none
+  0-2: 2 to none
+```
+
+| Call | What it does |
+|-|-|
+| `skeleton.add(point)` | Adds a point, which gets the next index. It returns `Addition { index, changes }`. |
+| `skeleton.move(index, point)` | Moves a point, which keeps its index. It returns the changes. |
+| `skeleton.remove(index)` | Removes a point. The last point takes over its index, and no other index changes. It returns `Removal { renumbered, changes }`, where `renumbered` is the last point's old index, or none if that's the point that was removed. |
+| `try_add`, `try_move`, `try_remove` | Return just what the edit would, and leave the skeleton as it is. |
+
+The changes are a list of `Change { a, b, before, after }`, with `a < b`, in the same order as links.
+There's one for each pair whose last setting changed, and `before` or `after` is none if the pair
+then has no link at any setting. Points are named by the indexes that they had before the edit, and
+an added point by the one that it gets. Being renumbered isn't a change.
+
+Moving, removing or trying either fails with `NoSuchPoint { index }` unless the index is a point's,
+and then changes nothing.
+
 ## Speed
 Candidate links are tested against a grid that gets finer where the points crowd. A million
-scattered or clustered points take about 6 seconds and 200 MB.
+scattered or clustered points take about 4 seconds and 200 MB, and an edit only looks at the points
+around it. These times are for a million scattered points:
+
+| Call | Built in one go | Grown from empty |
+|-|-|-|
+| Building, or adding them all one at a time | 4.5 s | 150 s |
+| `links`, the first time and after that | 45 ms, 11 ms | 39 ms, 9 ms |
+| `neighbors` | 160 ms | 150 ms |
+| 100 of `explain` | 0.7 ms | 0.7 ms |
+| 100 of `neighbors_of` | 1 ms | 1 ms |
+| 100 of `add`, or of `try_add` | 15 ms, 20 ms | 12 ms, 20 ms |
+| 100 of `move`, or of `try_move` | 39 ms, 34 ms | 37 ms, 35 ms |
+| 100 of `remove`, or of `try_remove` | 26 ms, 14 ms | 26 ms, 14 ms |
+
+An edit far outside all the points looks at those along the near edge, which takes up to about 20 ms.
 
 Points that densely line a wide gap, in slanted rows or in curves, are much slower. Their time can
 grow with the square of their number, or faster. bench/main.stet times these shapes and others:
 
 | Shape | 25,000 points | 100,000 points |
 |-|-|-|
-| Two slanted rows, as far apart as they're long | 0.6 s | 3 s |
-| A hub inside a ring | 2 s | 17 s |
-| A small cluster inside a large ring | 6 s | 90 s |
-| Two slanted rows, thousands of times farther apart than they're long | 7 s | 140 s |
-| Two rough slanted rows, 80 times farther apart than they're long | 15 s | 170 s for only 50,000 |
+| Two slanted rows, as far apart as they're long | 0.3 s | 2.5 s |
+| A hub inside a ring | 1.2 s | 12 s |
+| A small cluster inside a large ring | 3.4 s | 60 s |
+| Two slanted rows, thousands of times farther apart than they're long | 4 s | 70 s |
+| Two rough slanted rows, 80 times farther apart than they're long | 3.6 s | 22 s for only 50,000 |
+
+Edits are slow in those shapes too. They're also slow on a lone ring, or beside a lone straight row,
+slanted or level, although those build quickly. Such an edit looks at every point of the row or the
+curve, so one edit or try can take about as long as building again. A ring of 100,000 points builds
+in 0.18 s, and a move in it takes 0.2 s.
 
 ## What's proved
 For any points and any setting:
 - `links` has exactly the pairs with no point strictly inside their region, each once and in order,
   and `explain` agrees.
-- `neighbors` gives each point exactly the others that it's linked to, each once and in rising order.
+- `neighbors` and `neighbors_of` give a point exactly the others that it's linked to, each once and
+  in rising order.
 - Widening the region only removes links.
 - The graph is connected: however you split the points in two, a link crosses the split.
 - A point on the region's border never blocks a link.
@@ -78,23 +158,33 @@ For any points and any setting:
   same blocker at every setting that refuses it, whichever end you give first.
 - Every `last_setting` is exact. The link is there at that setting and all narrower ones, and at no
   wider one.
+- Each edit changes the list of points as described above. After any run of edits, every answer,
+  including which blocker is named, is the one that building afresh from those points would give.
+- A report lists exactly the pairs whose last setting changed, each once and in order, with the
+  right values before and after. It gives the right new or renumbered index.
+- A try gives the very report that its edit would. An edit that fails changes nothing, and a try
+  can't, since it only reads the skeleton.
 - Settings are in lowest terms, and two are `==` exactly when their fractions are equal.
-- `Point`, `Setting` and `explain` fail just when their arguments are outside the ranges above, and
-  the other calls can't fail.
-- All six calls in the table come to an end, and none panics, overflows or reads out of range,
+- The calls that are said above to fail do so just when their arguments are outside those ranges,
+  and the others can't fail. `NoSuchPoint` names the index that was given.
+- All the calls in the first two tables come to an end, and none panics, overflows or reads out of range,
   unless it runs out of memory or stack.
 
 proved.stet states the main laws, and ties the region to its usual definition.
 
 The proofs set no limit on time or memory, and k copies of one point make k(k-1)/2 links. Nor do
-they show that the stack has room for `Skeleton(points)` and `explain`, which recurse once for each
-level of the grid. The grid is proved to have at most 32 levels.
+they show that the stack has room for `Skeleton(points)`, `explain`, `neighbors_of`, edits and
+tries, which recurse once for each level of the grid. The grid is proved to have at most 32 levels.
 
 ## What's only tested
-The numbers that a failure carries, how points, settings and failures are printed, `approximate()`,
+The numbers that the other failures carry, how points, settings and failures are printed, `approximate()`,
 and that the grid leaves few candidate links among scattered points, clusters and fields of wheels.
-The times above were measured by hand.
 
-The tests also compare the graphs and blockers with a slow model, on ties, lines, circles, repeated
+Edits' speed is only tested too. The tests check that an edited grid is the very one that would be
+built afresh, so that edits don't wear it down. test/edits.stet checks that among a million points,
+a hundred edits, tries or calls of `neighbors_of` take less time than building. The times above were
+measured by hand.
+
+The tests also compare the graphs, blockers and reports with a slow model, on ties, lines, circles, repeated
 points and extreme coordinates. They take every pair of up to 80 points, and some of the pairs of up
 to 3,000. test/large.stet checks every link of a lattice of 90,000.

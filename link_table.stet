@@ -161,6 +161,7 @@ fn rebalance(edit blocks: List<Block>, at: Size) {
   if links.is_empty() and at > 0 {
     blocks.remove(at)
   } else if links.size >= block_capacity {
+    // Both halves are copied, so that neither keeps the full block's room.
     half = links.size / 2
     low = Block { start, links: links[..half] }
     high = Block { start: (links[half].a, links[half].b), links: links[half..] }
