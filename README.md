@@ -167,8 +167,8 @@ For any points and any setting:
 - Settings are in lowest terms, and two are `==` exactly when their fractions are equal.
 - The calls that are said above to fail do so just when their arguments are outside those ranges,
   and the others can't fail. `NoSuchPoint` names the index that was given.
-- All the calls in the first two tables come to an end, and none panics, overflows or reads out of range,
-  unless it runs out of memory or stack.
+- All the calls in the first two tables come to an end, and none panics, overflows or reads out of
+  range, unless it runs out of memory or stack.
 
 proved.stet states the main laws, and ties the region to its usual definition.
 
@@ -177,14 +177,15 @@ they show that the stack has room for `Skeleton(points)`, `explain`, `neighbors_
 tries, which recurse once for each level of the grid. The grid is proved to have at most 32 levels.
 
 ## What's only tested
-The numbers that the other failures carry, how points, settings and failures are printed, `approximate()`,
-and that the grid leaves few candidate links among scattered points, clusters and fields of wheels.
+The numbers that the other failures carry, how points, settings and failures are printed,
+`approximate()`, and that the grid leaves few candidate links among scattered points, clusters and
+fields of wheels.
 
 Edits' speed is only tested too. The tests check that an edited grid is the very one that would be
 built afresh, so that edits don't wear it down. test/edits.stet checks that among a million points,
 a hundred edits, tries or calls of `neighbors_of` take less time than building. The times above were
 measured by hand.
 
-The tests also compare the graphs, blockers and reports with a slow model, on ties, lines, circles, repeated
-points and extreme coordinates. They take every pair of up to 80 points, and some of the pairs of up
-to 3,000. test/large.stet checks every link of a lattice of 90,000.
+The tests also compare the graphs, blockers and reports with a slow model, on ties, lines, circles,
+repeated points and extreme coordinates. They take every pair of up to 80 points (50 for reports),
+and some of the pairs of up to 3,000. test/large.stet checks every link of a lattice of 90,000.
