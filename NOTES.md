@@ -1,7 +1,10 @@
 # Notes
 
 ## Open questions
-None. The owner has settled the range of settings, the limit on coordinates, copies of a point and the slow shapes, each as README.md gives it.
+- When a list of moves has a bad index, should the moves before it stay made? The ticket "Move several points in one call" says that the call "stops at" that index, which could mean so. But that would break rule 12, and leave changes that no report lists. So none of the moves is made.
+- Should a list's report repeat a pair that several of its moves change? That ticket says that it "gathers the moves' changes", which could mean so. But that would break rule 11. So a pair is listed once, from before the list to after it, and not at all if it ends as it began.
+
+The owner has settled the range of settings, the limit on coordinates, copies of a point and the slow shapes, each as README.md gives it.
 
 ## Rules that must always hold
 1. Two of my points are linked exactly when none of the others is strictly inside the region between them.
@@ -16,6 +19,8 @@ None. The owner has settled the range of settings, the limit on coordinates, cop
 10. After any run of edits, every answer, including which blocker is named, is the one that I'd get by building afresh from the present points in their present order.
 11. A report lists exactly the pairs whose last setting changed, each with the right values before and after.
 12. A try, or an edit that fails, changes no answer.
+13. After a list of moves succeeds, every answer is the one that I'd get by making those moves singly, in that order.
+14. A list of one move gives just the report that the single move gives.
 
 ## Other rules
 - No points, or one, make a graph with no links.
@@ -23,4 +28,7 @@ None. The owner has settled the range of settings, the limit on coordinates, cop
 - A report names points by their indexes before the edit, and an added point by the index that it gets. Its pairs are in the order of links. Being renumbered is not a change.
 - A try gives all that its edit would: the report, and the new or renumbered index.
 - Moving, removing, trying either, or asking for the neighbors of an index that isn't a point fails, and names that index.
+- A list of moves is one edit, so rules 10 to 12 hold for it as a whole. An index that comes up more than once ends at the last place given for it. An empty list changes nothing, and gives an empty report.
+- A list of moves fails if any of its indexes isn't a point, and names the first of those in the list.
+- Among a million scattered points, a list of a hundred moves takes about as long as a hundred single moves.
 - Among a million scattered points, a hundred edits, tries or requests for one point's neighbors take less time than building once. A skeleton that grew a point at a time answers about as fast as one built in one go.
