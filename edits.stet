@@ -12,6 +12,9 @@ pub data Addition { index: Size, changes: List<Change> }
 // renumbered is the old index of the point that takes over the removed one's, if any does.
 pub data Removal { renumbered: Size?, changes: List<Change> }
 
+// The point at `index` goes to `point`.
+pub data Move { index: Int, point: Point }
+
 // Adds a point, which gets the next index.
 pub fn Skeleton.add(edit self, point: Point) -> ignorable Addition {
   claim terminates
@@ -60,6 +63,20 @@ pub fn Skeleton.move(edit self, index: Int, point: Point) -> ignorable List<Chan
   @root = @root.excluding(site).including(Site { index, point })
   @points[index] = point
   changes
+}
+
+// Makes the moves in order, as one edit. The report compares the end with the start, so it leaves
+// out a pair that changes and then changes back.
+pub fn Skeleton.move_all(edit self, moves: [Move]) -> ignorable List<Change> fails NoSuchPoint {
+  // An edit that fails has to change nothing, so every index is checked before the first move.
+  for move in moves { _ = @site(move.index) }
+
+  var originals = Map<Pair, Setting?>()
+  for move in moves {
+    keep_originals(edit originals, @move(move.index, move.point))
+  }
+
+  changes_since(originals, @table)
 }
 
 // Removes a point. The last point takes over its index, unless it was itself the last.
@@ -216,6 +233,26 @@ fn record(edit table: LinkTable, changes: [Change]) {
   claim has_recorded(table, old table, changes)
 
   for change in changes { table.set(change.a, change.b, change.after) }
+}
+
+// Keeps the last setting that each pair had before its first change.
+fn keep_originals(edit originals: Map<Pair, Setting?>, changes: [Change]) {
+  for change in changes {
+    pair = (change.a, change.b)
+    if not originals.has(pair) { originals[pair] = change.before }
+  }
+}
+
+// The pairs whose last settings are no longer their original ones, in order.
+fn changes_since(originals: Map<Pair, Setting?>, table: LinkTable) -> List<Change> {
+  var changes = List<Change>()
+  for (a, b), before in originals {
+    after = table.get(a, b)
+    if before != after { changes.push(Change { a, b, before, after }) }
+  }
+
+  changes.sort_by(change => (change.a, change.b))
+  changes
 }
 
 // Hands a point's links to an index that has none. Its neighbors are all among the others.

@@ -7,7 +7,7 @@ must only panic explicitly
 import ./geometry/fractions { Ratio }
 import ./geometry/lens
 import ./geometry/plane
-import ./link_table { LinkTable }
+import ./link_table { LinkTable, Pair }
 import ./search/affected
 import ./search/blockers { Blocker }
 import ./search/candidates

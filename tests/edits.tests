@@ -1,7 +1,8 @@
 import neighbors {
-  Change, NoSuchPoint, Point, Refusal, Setting, Skeleton, gabriel, relative_neighborhood,
+  Change, Move, NoSuchPoint, Point, Refusal, Setting, Skeleton, gabriel, relative_neighborhood,
 }
 import ./layouts { Layout }
+import ./model
 
 fn written(changes: [Change]) -> Text {
   changes
@@ -98,6 +99,70 @@ test "an index that isn't a point is named, and nothing changes" {
   expect skeleton.links(gabriel) == three_points().links(gabriel)
 }
 
+fn move_to(index: Int, x: Int, y: Int) -> Move { Move { index, point: Point(x, y) } }
+
+test "a list of one move gives that move's report" {
+  var skeleton = three_points()
+  expect written(skeleton.move_all([move_to(2, 5, 4)])) == "0-1: 61/50 to none"
+  expect skeleton.explain(0, 1, gabriel) == :blocked(Refusal { blocker: 2, last_setting: none })
+}
+
+test "a list's report is in the order of links, whatever the order of its moves" {
+  var skeleton = Skeleton(three_points().points + [Point(100, 0), Point(110, 0), Point(105, 6)])
+  moves: List<Move> = [move_to(5, 105, 5), move_to(2, 5, 4)]
+  expect written(skeleton.move_all(each(moves, moves.reversed())))
+    == "0-1: 61/50 to none; 3-4: 61/50 to 1"
+}
+
+test "a point that's in a list twice ends at its last place" {
+  var skeleton = three_points()
+  expect written(skeleton.move_all([move_to(2, 5, 6), move_to(2, 5, 7)])) == "0-1: 61/50 to 37/25"
+  expect skeleton.points[2] == Point(5, 7)
+}
+
+test "a list can move one point far away, and another between two more" {
+  var skeleton = Skeleton([Point(0, 0), Point(10, 0), Point(20, 0), Point(30, 0)])
+  expect written(skeleton.move_all([move_to(0, -1_000_000_000, 0), move_to(3, 15, 0)]))
+    == "1-2: 2 to none; 1-3: none to 2"
+  expect skeleton.links(gabriel).map(link => "{link.a}-{link.b}") == ["0-1", "1-3", "2-3"]
+}
+
+test "an empty list changes nothing, and gives an empty report" {
+  original = each(three_points(), Skeleton([]))
+  var skeleton = copy original
+  expect skeleton.move_all([]).is_empty()
+  expect skeleton.points == original.points and skeleton.links(gabriel) == original.links(gabriel)
+}
+
+test "a list names its first index that isn't a point" {
+  var skeleton = three_points()
+  expect skeleton.move_all([move_to(3, 1, 1), move_to(-1, 2, 2)]) fails NoSuchPoint { index: 3 }
+  expect skeleton.move_all([move_to(-1, 2, 2), move_to(3, 1, 1)]) fails NoSuchPoint { index: -1 }
+}
+
+test "a list that fails doesn't make the moves before its bad index" {
+  var skeleton = three_points()
+  expect skeleton.move_all([move_to(2, 5, 4), move_to(3, 1, 1)]) fails NoSuchPoint { index: 3 }
+  expect skeleton.points == three_points().points
+  expect skeleton.links(gabriel) == three_points().links(gabriel)
+}
+
+test "a pair that several moves change is reported once, from the start to the end" {
+  var skeleton = three_points()
+  expect written(skeleton.move_all([move_to(2, 5, 5), move_to(2, 5, 4)])) == "0-1: 61/50 to none"
+  expect written(skeleton.move_all([move_to(2, 5, 5), move_to(2, 5, 7)])) == "0-1: none to 37/25"
+}
+
+test "a pair that changes and then changes back isn't reported" {
+  var skeleton = five_points()
+  expect skeleton.move_all([move_to(2, 25, 1), move_to(2, 5, 6)]).is_empty()
+
+  // Here it's another point that takes the first one's place.
+  var row = Skeleton([Point(0, 0), Point(10, 0), Point(5, 0), Point(20, 0)])
+  expect written(row.move_all([move_to(2, 20, 0), move_to(3, 5, 0)]))
+    == "0-2: 2 to none; 0-3: none to 2"
+}
+
 type Step = add | move | remove
 
 // Takes a step in the skeleton and in a plain list, and compares it with one that's built afresh.
@@ -150,14 +215,44 @@ type Place = small(Small, Small) | anywhere(Point)
 type Steps = List<(Step, Size, Place)> where it.size <= 30
 type Start = Int where 0 <= it <= 30
 
+fn Place.point(self) -> Point {
+  match self {
+    :small(x, y) => Point { x, y }
+    :anywhere(anywhere) => anywhere
+  }
+}
+
 test "any run of edits answers as if built afresh" (start: Start, steps: Steps) {
   var skeleton = Skeleton(Layout.lattice.points(start, seed: 23))
-  for (step, pick, place) in steps {
-    point = match place {
-      :small(x, y) => Point { x, y }
-      :anywhere(anywhere) => anywhere
-    }
+  for (step, pick, place) in steps { take_step(edit skeleton, step, pick, place.point()) }
+}
 
-    take_step(edit skeleton, step, pick, point)
-  }
+// Makes the moves as a list, and compares that with making them singly, and with the model.
+fn check_moves(points: [Point], moves: [Move]) {
+  var listed = Skeleton(points), singly = Skeleton(points)
+  changes = listed.move_all(moves)
+  for move in moves { singly.move(move.index, move.point) }
+  expect listed.points == singly.points and listed.links(gabriel) == singly.links(gabriel)
+  expect changes.map(change => (change.a, change.b, change.before, change.after))
+    == model.changes(points.map(point => some(point)), singly.points.map(point => some(point)))
+}
+
+test "each layout has the model's report for a list of moves" {
+  layout = each(Layout.all)
+  places = layout.points(each(1, 12, 150), seed: 24)
+  moves = List.filled_by(places.size, at => Move { index: at * at % 47, point: places[at] })
+  check_moves(layout.points(50, seed: 25), moves)
+}
+
+type Picks = List<(Size, Place)> where it.size <= 30
+
+test "any list of moves ends as single moves do, with the model's report" (
+  start: Start,
+  picks: Picks,
+) {
+  points = Layout.lattice.points(start + 1, seed: 26)
+  check_moves(points, picks.map(((pick, place)) => Move {
+    index: pick % points.size,
+    point: place.point(),
+  }))
 }
