@@ -2,7 +2,7 @@
 // points and, optionally, the one shape to try and the word `grow`, to add them one at a time.
 
 import math { tau }
-import neighbors { Point, Skeleton, gabriel }
+import neighbors { Move, Point, Skeleton, gabriel }
 import random
 
 type Shape =
@@ -39,12 +39,12 @@ fn main() -> u8 {
     if count == 0 { continue }
 
     // Each place is just beside one of the shape's.
-    places = List.filled_by(200, _ => {
+    places = List.filled_by(300, _ => {
       point = place(shape, rng.below(count), count, edit rng)
       Point(point.x - point.x.sign(), point.y)
     })
 
-    time_edits(edit skeleton, List.filled_by(200, _ => rng.below(count)), places)
+    time_edits(edit skeleton, List.filled_by(300, _ => rng.below(count)), places)
   }
 
   0
@@ -62,6 +62,8 @@ fn time_edits(edit skeleton: Skeleton, indexes: [Int], places: [Point]) {
   time_each("try_move", at => skeleton.try_move(indexes[at], places[at]).size)
   time_each("try_remove", at => skeleton.try_remove(indexes[at]).changes.size)
   time_each("move", at => skeleton.move(indexes[at], places[at]).size)
+  moves = List.filled_by(100, at => Move { index: indexes[200 + at], point: places[200 + at] })
+  time("move_all of 100", () => skeleton.move_all(moves).size)
   time_each("add", at => skeleton.add(places[100 + at]).changes.size)
   time_each("remove", at => skeleton.remove(indexes[100 + at]).changes.size)
 }

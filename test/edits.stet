@@ -1,7 +1,8 @@
 // Edits a million scattered points. A hundred calls of each kind have to take less time than
-// building did, and the links then have to be those of a fresh build.
+// building did, a list of moves has to take about as long as making them singly, and the links then
+// have to be those of a fresh build.
 
-import neighbors { Point, Skeleton, gabriel, max_coordinate }
+import neighbors { Move, Point, Skeleton, gabriel, max_coordinate }
 import random
 
 const count = 1_000_000
@@ -30,12 +31,39 @@ fn main() -> u8 {
     }
   }
 
+  (listed, singly) = time_moves(edit skeleton, edit rng)
+  if listed > singly * 2 {
+    Log.line("a list of 100 moves took {listed}, and making them singly took {singly}")
+    return 1
+  }
+
   if skeleton.links(gabriel) != Skeleton(skeleton.points).links(gabriel) {
     Log.line("the edited links aren't those of a fresh build")
     return 1
   }
 
   0
+}
+
+// How long a hundred moves take as a list, and singly. Each is the best of several rounds, since
+// a busy machine can hold up any one of them.
+fn time_moves(edit skeleton: Skeleton, edit rng: random.Rng) -> (Duration, Duration) {
+  var twin = copy skeleton, listed = 1h, singly = 1h
+  for _ in 0..10 {
+    moves = List.filled_by(100, _ => Move {
+      index: rng.below(count),
+      point: scattered(edit rng, max_coordinate / 2),
+    })
+
+    start = Clock.monotonic()
+    skeleton.move_all(moves)
+    middle = Clock.monotonic()
+    for move in moves { twin.move(move.index, move.point) }
+    singly = min(singly, Clock.monotonic() - middle)
+    listed = min(listed, middle - start)
+  }
+
+  (listed, singly)
 }
 
 fn make(edit skeleton: Skeleton, call: Call, index: Int, place: Point) {
