@@ -68,15 +68,35 @@ pub fn Skeleton.move(edit self, index: Int, point: Point) -> ignorable List<Chan
 // Makes the moves in order, as one edit. The report compares the end with the start, so it leaves
 // out a pair that changes and then changes back.
 pub fn Skeleton.move_all(edit self, moves: [Move]) -> ignorable List<Change> fails NoSuchPoint {
+  claim terminates
+  claim never panics except ["deep recursion"]
+  claim succeeds == every move in moves { 0 <= move.index < (old @points).size }
+  claim if fails problem {
+    identical(self, old self)
+      and problem.index == moves.first_where(move => not (0 <= move.index < @points.size))?.index
+  }
+
+  claim if succeeds { @points == moved(old @points, moves) }
+  claim if succeeds { is_report(result, old @points, @points, none) }
+
   // An edit that fails has to change nothing, so every index is checked before the first move.
   for move in moves { _ = @site(move.index) }
 
   var originals = Map<Pair, Setting?>()
-  for move in moves {
-    keep_originals(edit originals, @move(move.index, move.point))
+  for at, move in moves {
+    invariant @points == moved(old @points, moves[..at])
+    invariant remembers(originals, @table, old @points)
+
+    spec before = self
+    spec earlier = originals
+    changes = @move(move.index, move.point)
+    keep_originals(edit originals, changes)
+    proof originals_outlast_a_move(earlier, originals, before, self, changes, old @points)
   }
 
-  changes_since(originals, @table)
+  report = changes_since(originals, @table)
+  proof differences_are_the_report(originals, @table, report, old @points, @points)
+  report
 }
 
 // Removes a point. The last point takes over its index, unless it was itself the last.
@@ -237,7 +257,11 @@ fn record(edit table: LinkTable, changes: [Change]) {
 
 // Keeps the last setting that each pair had before its first change.
 fn keep_originals(edit originals: Map<Pair, Setting?>, changes: [Change]) {
-  for change in changes {
+  claim has_kept(originals, old originals, changes)
+
+  for at, change in changes {
+    invariant has_kept(originals, old originals, changes[..at])
+
     pair = (change.a, change.b)
     if not originals.has(pair) { originals[pair] = change.before }
   }
@@ -245,13 +269,30 @@ fn keep_originals(edit originals: Map<Pair, Setting?>, changes: [Change]) {
 
 // The pairs whose last settings are no longer their original ones, in order.
 fn changes_since(originals: Map<Pair, Setting?>, table: LinkTable) -> List<Change> {
+  proved require every pair, _ in originals { pair.0 < pair.1 }
+  claim are_in_order(result)
+  claim are_differences(result, originals, table)
+
+  pairs = originals.keys().sorted()
   var changes = List<Change>()
-  for (a, b), before in originals {
-    after = table.get(a, b)
+  for at, (a, b) in pairs {
+    invariant are_in_order(changes)
+    invariant every change in changes {
+      (any i in 0..at { pairs[i] == (change.a, change.b) })
+        and change.before != change.after
+        and change.before == originals[(change.a, change.b)]
+        and change.after == table.get(change.a, change.b)
+    }
+
+    invariant every pair in pairs[..at] {
+      originals[pair] == table.get(pair.0, pair.1) or lists(changes, pair.0, pair.1)
+    }
+
+    (before, after) = (originals[(a, b)], table.get(a, b))
     if before != after { changes.push(Change { a, b, before, after }) }
   }
 
-  changes.sort_by(change => (change.a, change.b))
+  prove every pair, _ in originals { pairs.has(pair) }
   changes
 }
 
@@ -285,6 +326,15 @@ fn renumber(edit table: LinkTable, others: [Site], from: Size, to: Size) {
 }
 
 // The claims above are written in these terms.
+
+// The points after some moves, made in order. A move whose index isn't a point's is left out.
+pub spec fn moved(points: [Point], moves: [Move]) -> [Point] {
+  claim result.size == points.size
+
+  last = moves.last() else return points
+  before = moved(points, moves[..moves.size - 1])
+  if 0 <= last.index < points.size { before.with_item_at(last.index, last.point) } else { before }
+}
 
 // Whether the changes are exactly the pairs whose last settings differ between two lists of points,
 // in order. `removed` is the index that the last point took over, if one was removed.
