@@ -5,9 +5,9 @@ import ./geometry/fractions { Ratio }
 import ./geometry/lens
 import ./geometry/lowest_terms { lowest_terms_are_unique }
 import ./neighbors {
-  Change, Link, Point, Setting, Skeleton, are_neighbors, end_as_neighbors, gabriel, has_link,
-  is_clear, is_first_to_enter, is_inside, is_rising, is_true_change, is_true_link, lasts_until,
-  reaches, relative_neighborhood,
+  Change, Link, Move, Point, Setting, Skeleton, are_neighbors, end_as_neighbors, gabriel, has_link,
+  is_clear, is_first_to_enter, is_inside, is_report, is_rising, is_true_change, is_true_link,
+  lasts_until, moved, reaches, relative_neighborhood,
 }
 
 // The first four laws tie `is_inside` to the usual definitions, with none of the code's
@@ -200,6 +200,76 @@ pub proof fn reported_pair_really_changed(
   }
 
   same_reach_is_same_setting(change.before, change.after)
+}
+
+// By the laws above, the same points then give the same answers.
+pub fn list_ends_as_single_moves_do(skeleton: Skeleton, moves: [Move]) -> Bool {
+  require every move in moves { 0 <= move.index < skeleton.points.size }
+  claim succeeds and result
+
+  var listed = copy skeleton, singly = copy skeleton
+  listed.move_all(moves)
+  for at, move in moves {
+    invariant singly.points == moved(skeleton.points, moves[..at])
+
+    singly.move(move.index, move.point)
+  }
+
+  listed.points == singly.points
+}
+
+pub fn list_of_one_reports_as_its_move_does(skeleton: Skeleton, move: Move) -> Bool {
+  require 0 <= move.index < skeleton.points.size
+  claim succeeds and result
+
+  var listed = copy skeleton, singly = copy skeleton
+  (mine, theirs) = (listed.move_all([move]), singly.move(move.index, move.point))
+  proof only_one_report(mine, theirs, skeleton.points, singly.points, none)
+  mine == theirs
+}
+
+// A report depends only on the points before and after, and not on the edits that led there.
+pub proof fn only_one_report(
+  one: [Change],
+  other: [Change],
+  before: [Point],
+  after: [Point],
+  removed: Size?,
+) {
+  require is_report(one, before, after, removed), is_report(other, before, after, removed)
+  claim one == other
+
+  // Both lists are in order, so it's enough that they have the same changes.
+  prove every change in one { other.has(change) } by {
+    change_is_listed(other, change, before, after, removed)
+  }
+
+  prove every change in other { one.has(change) } by {
+    change_is_listed(one, change, before, after, removed)
+  }
+
+  same_members_sorted(one, other, (x, y) => (x.a, x.b) < (y.a, y.b))
+}
+
+proof fn change_is_listed(
+  changes: [Change],
+  change: Change,
+  before: [Point],
+  after: [Point],
+  removed: Size?,
+) {
+  require is_report(changes, before, after, removed)
+  require change.a < change.b, is_true_change(change, before, after, removed)
+  claim changes.has(change)
+
+  reported_pair_really_changed(change, before, after, removed)
+  prove any other in changes { other.a == change.a and other.b == change.b }
+  prove every other in changes {
+    if other.a == change.a and other.b == change.b { other == change }
+  } by {
+    same_reach_is_same_setting(change.before, other.before)
+    same_reach_is_same_setting(change.after, other.after)
+  }
 }
 
 proof fn link_is_listed(skeleton: Skeleton, setting: Setting, link: Link) {
