@@ -276,7 +276,6 @@ fn changes_since(originals: Map<Pair, Setting?>, table: LinkTable) -> List<Chang
   pairs = originals.keys().sorted()
   var changes = List<Change>()
   for at, (a, b) in pairs {
-    invariant are_in_order(changes)
     invariant every change in changes {
       (any i in 0..at { pairs[i] == (change.a, change.b) })
         and change.before != change.after
@@ -292,7 +291,6 @@ fn changes_since(originals: Map<Pair, Setting?>, table: LinkTable) -> List<Chang
     if before != after { changes.push(Change { a, b, before, after }) }
   }
 
-  prove every pair, _ in originals { pairs.has(pair) }
   changes
 }
 

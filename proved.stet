@@ -244,6 +244,7 @@ pub proof fn only_one_report(
     change_is_listed(other, change, before, after, removed)
   }
 
+  // The same argument holds the other way around.
   prove every change in other { one.has(change) } by {
     change_is_listed(one, change, before, after, removed)
   }
@@ -263,7 +264,6 @@ proof fn change_is_listed(
   claim changes.has(change)
 
   reported_pair_really_changed(change, before, after, removed)
-  prove any other in changes { other.a == change.a and other.b == change.b }
   prove every other in changes {
     if other.a == change.a and other.b == change.b { other == change }
   } by {
