@@ -99,8 +99,9 @@ Removed point 0, and 2 is now 0
 |-|-|
 | `skeleton.add(point)` | Adds a point, which gets the next index. It returns `Addition { index, changes }`. |
 | `skeleton.move(index, point)` | Moves a point, which keeps its index. It returns the changes. |
+| `skeleton.move_all(moves)` | Makes a list of moves, each a `Move { index, point }`, one after another. An index that comes up more than once ends at its last place. It returns the changes of the whole list. |
 | `skeleton.remove(index)` | Removes a point. The last point takes over its index, and no other index changes. It returns `Removal { renumbered, changes }`, where `renumbered` is the last point's old index, or none if that's the point that was removed. |
-| `try_add`, `try_move`, `try_remove` | Return just what the edit would, and leave the skeleton as it is. |
+| `try_add`, `try_move`, `try_remove` | Return just what `add`, `move` or `remove` would, and leave the skeleton as it is. |
 
 The changes are a list of `Change { a, b, before, after }`, with `a < b`, in the same order as links.
 There's one for each pair whose last setting changed, and `before` or `after` is none if the pair
@@ -109,6 +110,24 @@ an added point by the one that it gets. Being renumbered isn't a change.
 
 Moving, removing or trying either fails with `NoSuchPoint { index }` unless the index is a point's,
 and then changes nothing.
+
+A list of moves is one edit. Its report compares the end with the start, so a pair that several
+moves change is listed once, and one that changes and then changes back isn't listed. If any index
+in the list isn't a point's, the call names the first such index, and makes none of the moves.
+
+```stet
+import geo/neighbors { Move, Point, Skeleton }
+
+fn main() {
+  var skeleton = Skeleton([Point(0, 0), Point(10, 0), Point(5, 6)])
+  changes = skeleton.move_all([
+    Move { index: 2, point: Point(5, 4) },
+    Move { index: 2, point: Point(5, 7) },
+  ])
+
+  Console.print("{changes.size} change")  // 0-1 goes from 61/50 to 37/25.
+}
+```
 
 ## Speed
 Candidate links are tested against a grid that gets finer where the points crowd. A million
@@ -124,6 +143,7 @@ around it. These times are for a million scattered points:
 | 100 of `neighbors_of` | 1 ms | 1 ms |
 | 100 of `add`, or of `try_add` | 15 ms, 20 ms | 12 ms, 20 ms |
 | 100 of `move`, or of `try_move` | 39 ms, 34 ms | 37 ms, 35 ms |
+| `move_all` of 100 moves | 40 ms | 39 ms |
 | 100 of `remove`, or of `try_remove` | 26 ms, 14 ms | 26 ms, 14 ms |
 
 An edit far outside all the points looks at those along the near edge, which takes up to about 20 ms.
@@ -162,11 +182,14 @@ For any points and any setting:
   including which blocker is named, is the one that building afresh from those points would give.
 - A report lists exactly the pairs whose last setting changed, each once and in order, with the
   right values before and after. It gives the right new or renumbered index.
+- A list of moves ends with the same points, and so the same answers, as making those moves singly
+  in that order. A list of one move gives the very report that the single move does.
 - A try gives the very report that its edit would. An edit that fails changes nothing, and a try
   can't, since it only reads the skeleton.
 - Settings are in lowest terms, and two are `==` exactly when their fractions are equal.
 - The calls that are said above to fail do so just when their arguments are outside those ranges,
-  and the others can't fail. `NoSuchPoint` names the index that was given.
+  and the others can't fail. `NoSuchPoint` names the index that was given, or the first bad one in
+  a list of moves.
 - All the calls in the first two tables come to an end, and none panics, overflows or reads out of
   range, unless it runs out of memory or stack.
 
@@ -183,8 +206,9 @@ fields of wheels.
 
 Edits' speed is only tested too. The tests check that an edited grid is the very one that would be
 built afresh, so that edits don't wear it down. test/edits.stet checks that among a million points,
-a hundred edits, tries or calls of `neighbors_of` take less time than building. The times above were
-measured by hand.
+a hundred edits, tries or calls of `neighbors_of` take less time than building, and that a list of a
+hundred moves takes at most twice as long as making them singly. The times above were measured by
+hand.
 
 The tests also compare the graphs, blockers and reports with a slow model, on ties, lines, circles,
 repeated points and extreme coordinates. They take every pair of up to 80 points (50 for reports),
