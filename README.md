@@ -183,28 +183,32 @@ For any points and any setting:
 - A report lists exactly the pairs whose last setting changed, each once and in order, with the
   right values before and after. It gives the right new or renumbered index.
 - A list of moves ends with the same points, and so the same answers, as making those moves singly
-  in that order. A list of one move gives the very report that the single move does.
-- A try gives the very report that its edit would. An edit that fails changes nothing, and a try
-  can't, since it only reads the skeleton.
+  in that order. A list of one move gives the same report as the single move.
+- A try gives the same report as its edit would. Neither a try nor an edit that fails changes
+  anything.
 - Settings are in lowest terms, and two are `==` exactly when their fractions are equal.
-- The calls that are said above to fail do so just when their arguments are outside those ranges,
-  and the others can't fail. `NoSuchPoint` names the index that was given, or the first bad one in
-  a list of moves.
-- All the calls in the first two tables come to an end, and none panics, overflows or reads out of
-  range, unless it runs out of memory or stack.
+- A call fails exactly when "Using it" or "Editing" says that it does. `NoSuchPoint` names the index
+  that was given, or the first bad one in a list of moves.
+- Making a point, a setting or a skeleton, and every query, edit and try, comes to an end. None of
+  them panics, overflows or reads out of range, unless it runs out of memory or stack.
 
 proved.stet states the main laws, and ties the region to its usual definition.
+
+These proofs pass for the package itself. But when you run `stet release` on a program that uses the
+package, it proves some of them again and fails, so you can't release that program yet. REVIEWS.md
+has the details.
 
 The proofs set no limit on time or memory, and k copies of one point make k(k-1)/2 links. Nor do
 they show that the stack has room for `Skeleton(points)`, `explain`, `neighbors_of`, edits and
 tries, which recurse once for each level of the grid. The grid is proved to have at most 32 levels.
 
 ## What's only tested
-The numbers that the other failures carry, how points, settings and failures are printed,
-`approximate()`, and that the grid leaves few candidate links among scattered points, clusters and
-fields of wheels.
+- What a `PointOutOfRange`, a `SettingOutOfRange` or a `BadPair` says was wrong.
+- How points, settings and failures are printed, and `approximate()`.
+- That the grid leaves few candidate links among scattered points, clusters and many small rings
+  with hubs.
 
-Edits' speed is only tested too. The tests check that an edited grid is the very one that would be
+Edits' speed is only tested too. The tests check that an edited grid is the same one that would be
 built afresh, so that edits don't wear it down. test/edits.stet checks that among a million points,
 a hundred edits, tries or calls of `neighbors_of` take less time than building, and that a list of a
 hundred moves takes at most twice as long as making them singly. The times above were measured by
