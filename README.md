@@ -128,6 +128,9 @@ fn main() {
   Console.print("{changes.size} change")  // 0-1 goes from 61/50 to 37/25.
 }
 ```
+```text
+1 change
+```
 
 ## Speed
 Candidate links are tested against a grid that gets finer where the points crowd. A million
