@@ -197,10 +197,6 @@ For any points and any setting:
 
 proved.stet states the main laws, and ties the region to its usual definition.
 
-These proofs pass for the package itself. But when you run `stet release` on a program that uses the
-package, it proves some of them again and fails, so you can't release that program yet. REVIEWS.md
-has the details.
-
 The proofs set no limit on time or memory, and k copies of one point make k(k-1)/2 links. Nor do
 they show that the stack has room for `Skeleton(points)`, `explain`, `neighbors_of`, edits and
 tries, which recurse once for each level of the grid. The grid is proved to have at most 32 levels.

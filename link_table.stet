@@ -31,7 +31,7 @@ pub fn LinkTable.new() -> LinkTable {
 }
 
 // The last setting of a pair, given in either order, or none if it has no link.
-pub fn LinkTable.get(self, a: Size, b: Size) -> Setting? { look_up(@blocks, pair_of(a, b)) }
+pub fn LinkTable.get(self, a: Size, b: Size) -> Setting? { @look_up(pair_of(a, b)) }
 
 pub fn LinkTable.set(edit self, a: Size, b: Size, last: Setting?) {
   claim every x: Size {
@@ -39,11 +39,11 @@ pub fn LinkTable.set(edit self, a: Size, b: Size, last: Setting?) {
       @get(x, y) == if pair_of(x, y) == pair_of(a, b) { last } else { (old self).get(x, y) }
     }
   } by {
-    same_links_give_same_answer(@blocks, old @blocks, pair_of(a, b), last, pair_of(x, y))
+    same_links_give_same_answer(self, old self, pair_of(a, b), last, pair_of(x, y))
   }
 
   pair = pair_of(a, b)
-  at = block_of(@blocks, pair)
+  at = @block_of(pair)
   @blocks[at].set(pair, last)
   rebalance(edit @blocks, at)
 }
@@ -104,27 +104,27 @@ fn LinkTable.link_count(self) -> Int {
   count
 }
 
-fn look_up(blocks: [Block], pair: Pair) -> Setting? {
-  proved require is_valid(blocks)
+// This and `block_of` rely on the table's claims, and not on a `proved require`. Some programs only
+// reach them from claims, and those can't confirm one.
+fn LinkTable.look_up(self, pair: Pair) -> Setting? {
   claim if result is some(last) {
-    holds(blocks, Link { a: pair.0, b: pair.1, last_setting: last })
+    holds(@blocks, Link { a: pair.0, b: pair.1, last_setting: last })
   }
 
   claim every link: Link {
-    if holds(blocks, link) and (link.a, link.b) == pair { result == link.last_setting }
+    if holds(@blocks, link) and (link.a, link.b) == pair { result == link.last_setting }
   }
 
-  block = blocks[block_of(blocks, pair)]
+  block = @blocks[@block_of(pair)]
   link = try block.links.get(block.position(pair))
   if (link.a, link.b) == pair { link.last_setting } else { none }
 }
 
-fn block_of(blocks: [Block], pair: Pair) -> Size {
-  proved require is_valid(blocks)
-  claim result < blocks.size
-  claim every at, block in blocks { (at <= result) == (block.start <= pair) }
+fn LinkTable.block_of(self, pair: Pair) -> Size {
+  claim result < @blocks.size
+  claim every at, block in @blocks { (at <= result) == (block.start <= pair) }
 
-  blocks.partition_point(block => block.start <= pair) - 1
+  @blocks.partition_point(block => block.start <= pair) - 1
 }
 
 // Where a pair's link is, or where it would go.
@@ -196,16 +196,16 @@ spec fn is_updated(blocks: [Block], earlier: [Block], pair: Pair, last: Setting?
 }
 
 proof fn same_links_give_same_answer(
-  blocks: [Block],
-  earlier: [Block],
+  table: LinkTable,
+  earlier: LinkTable,
   pair: Pair,
   last: Setting?,
   other: Pair,
 ) {
-  require is_valid(blocks), is_valid(earlier), is_updated(blocks, earlier, pair, last)
-  claim look_up(blocks, other) == if other == pair { last } else { look_up(earlier, other) }
+  require is_updated(table.blocks, earlier.blocks, pair, last)
+  claim table.look_up(other) == if other == pair { last } else { earlier.look_up(other) }
 
   if other == pair and last is some(last_setting) {
-    prove holds(blocks, Link { a: pair.0, b: pair.1, last_setting })
+    prove holds(table.blocks, Link { a: pair.0, b: pair.1, last_setting })
   }
 }

@@ -302,7 +302,7 @@ proof fn nests_within_level(cell: Cell, level: Level) {
 }
 
 proof fn level_rises_with_bounds(sites: [Site], outer: Bounds) {
-  require not sites.is_empty(), every site in sites { outer.has(site.point) }
+  require 0 < sites.size <= Size.max_items(), every site in sites { outer.has(site.point) }
   claim level_of(bounds_of(sites)) <= level_of(outer)
 
   inner = bounds_of(sites)
@@ -311,7 +311,7 @@ proof fn level_rises_with_bounds(sites: [Site], outer: Bounds) {
 }
 
 proof fn quarter_has_lower_level(outer: Bounds, quarter: Int, sites: [Site]) {
-  require level_of(outer) > 0, not sites.is_empty()
+  require level_of(outer) > 0, 0 < sites.size <= Size.max_items()
   require every site in sites {
     outer.has(site.point) and quarter_of(level_of(outer), site.point) == quarter
   }
