@@ -323,7 +323,8 @@ fn renumber(edit table: LinkTable, others: [Site], from: Size, to: Size) {
   }
 }
 
-// The claims above are written in these terms.
+// The claims above are written in these terms. One that a `proved require` names has to be here and
+// not in proofs/, or a published version leaves all of its proofs to its users.
 
 // The points after some moves, made in order. A move whose index isn't a point's is left out.
 pub spec fn moved(points: [Point], moves: [Move]) -> [Point] {
@@ -378,6 +379,21 @@ pub spec fn end_as_neighbors(
   index = removed else return are_neighbors(after, a, b, setting)
   last = Size.of(after.size) else return false
   are_neighbors(after, swapped(a, last, index), swapped(b, last, index), setting)
+}
+
+spec fn is_edit(points: [Point], index: Size, place: Point?) -> Bool {
+  index < points.size or (index == points.size and place is not none)
+}
+
+spec fn can_renumber(table: LinkTable, others: [Site], from: Size, to: Size) -> Bool {
+  from != to
+    and others.all_distinct(other => other.index)
+    and (every other in others { other.index != to })
+    and table.get(from, from) is none
+    and (every b: Size { table.get(to, b) is none })
+    and every b: Size {
+      table.get(from, b) is none or any other in others { other.index == b }
+    }
 }
 
 spec fn swapped(index: Size, one: Size, other: Size) -> Size {

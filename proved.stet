@@ -1,13 +1,16 @@
 // The laws of SPEC.md, stated about what the package returns. This file is only here for its
 // proofs.
+//
+// `links` could run out of memory. A lemma about it has to say `returns`, or importers can't assume
+// it.
 
 import ./geometry/fractions { Ratio }
 import ./geometry/lens
 import ./geometry/lowest_terms { lowest_terms_are_unique }
 import ./neighbors {
   Change, Link, Move, Point, Setting, Skeleton, are_neighbors, end_as_neighbors, gabriel, has_link,
-  is_clear, is_first_to_enter, is_inside, is_report, is_rising, is_true_change, is_true_link,
-  lasts_until, moved, reaches, relative_neighborhood,
+  is_clear, is_first_to_enter, is_graph, is_inside, is_report, is_rising, is_true_change,
+  is_true_link, lasts_until, moved, reaches, relative_neighborhood,
 }
 
 // The first four laws tie `is_inside` to the usual definitions, with none of the code's
@@ -61,7 +64,7 @@ pub proof fn border_never_blocks(skeleton: Skeleton, setting: Setting, a: Size, 
       or excess(skeleton.points[b], skeleton.points[a], setting, point) >= 0
   }
 
-  claim has_link(skeleton.links(setting), a, b)
+  claim if skeleton.links(setting) returns links { has_link(links, a, b) }
 
   points = skeleton.points
   prove every point in points { not is_inside(points[a], points[b], setting, point) } by {
@@ -96,7 +99,9 @@ proof fn only_one_enters_first(points: [Point], a: Point, b: Point, one: Size, o
 
 pub proof fn widening_only_removes_links(skeleton: Skeleton, narrow: Setting, wide: Setting) {
   require narrow.numerator * wide.denominator <= wide.numerator * narrow.denominator
-  claim every link in skeleton.links(wide) { skeleton.links(narrow).has(link) }
+  claim if skeleton.links(wide) returns fewer and skeleton.links(narrow) returns more {
+    every link in fewer { more.has(link) }
+  }
 }
 
 // However the points are split into two sides, some link crosses from one to the other.
@@ -108,7 +113,10 @@ pub proof fn graph_is_connected(
   b: Size,
 ) {
   require side.size == skeleton.points.size, a < side.size, b < side.size, side[a] != side[b]
-  claim any link in skeleton.links(setting) { side[link.a] != side[link.b] }
+  claim if skeleton.links(setting) returns links {
+    any link in links { side[link.a] != side[link.b] }
+  }
+
   decreases squared_distance(skeleton.points[a], skeleton.points[b])
 
   // Either a and b are linked, or their blocker makes a closer pair with the one on its other side.
@@ -122,10 +130,14 @@ pub proof fn graph_is_connected(
       graph_is_connected(skeleton, setting, side, low, blocker)
     }
   } else {
-    prove has_link(skeleton.links(relative_neighborhood), low, high)
-
     // A link at the widest setting is there at every other.
-    widening_only_removes_links(skeleton, setting, relative_neighborhood)
+    lens.wider_lens_has_more(
+      points[low],
+      points[high],
+      Ratio.of(setting),
+      Ratio.of(relative_neighborhood),
+    )
+    prove if skeleton.links(setting) returns links { has_link(links, low, high) }
   }
 }
 
@@ -133,14 +145,22 @@ pub proof fn graph_is_connected(
 // edited answers as one that's built afresh.
 pub proof fn same_points_give_same_links(one: Skeleton, other: Skeleton, setting: Setting) {
   require one.points == other.points
-  claim one.links(setting) == other.links(setting)
+  claim if one.links(setting) returns mine and other.links(setting) returns theirs {
+    mine == theirs
+  }
 
-  (points, mine, theirs) = (one.points, one.links(setting), other.links(setting))
+  if one.links(setting) returns mine and other.links(setting) returns theirs {
+    // Both lists are in order, so it's enough that they have the same links.
+    prove every link in mine { theirs.has(link) } by {
+      link_is_listed(one.points, setting, theirs, link)
+    }
 
-  // Both lists are in order, so it's enough that they have the same links.
-  prove every link in mine { theirs.has(link) } by { link_is_listed(other, setting, link) }
-  prove every link in theirs { mine.has(link) } by { link_is_listed(one, setting, link) }
-  same_members_sorted(mine, theirs, (x, y) => (x.a, x.b) < (y.a, y.b))
+    prove every link in theirs { mine.has(link) } by {
+      link_is_listed(one.points, setting, mine, link)
+    }
+
+    same_members_sorted(mine, theirs, (x, y) => (x.a, x.b) < (y.a, y.b))
+  }
 }
 
 pub fn same_points_give_same_neighbors(
@@ -272,14 +292,13 @@ proof fn change_is_listed(
   }
 }
 
-proof fn link_is_listed(skeleton: Skeleton, setting: Setting, link: Link) {
-  require is_true_link(skeleton.points, link)
-  require is_clear(skeleton.points, skeleton.points[link.a], skeleton.points[link.b], setting)
-  claim skeleton.links(setting).has(link)
+proof fn link_is_listed(points: [Point], setting: Setting, links: [Link], link: Link) {
+  require is_graph(points, setting, links), every other in links { is_true_link(points, other) }
+  require is_true_link(points, link), is_clear(points, points[link.a], points[link.b], setting)
+  claim links.has(link)
 
-  points = skeleton.points
-  prove has_link(skeleton.links(setting), link.a, link.b)
-  prove every other in skeleton.links(setting) {
+  prove has_link(links, link.a, link.b)
+  prove every other in links {
     if other.a == link.a and other.b == link.b { other == link }
   } by {
     only_one_last_setting(

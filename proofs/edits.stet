@@ -5,10 +5,6 @@
 
 part of neighbors
 
-spec fn is_edit(points: [Point], index: Size, place: Point?) -> Bool {
-  index < points.size or (index == points.size and place is not none)
-}
-
 spec fn edited(points: [Point], index: Size, place: Point?) -> [Point] {
   if index >= points.size {
     return if place is some(point) { points + [point] } else { points }
@@ -91,17 +87,6 @@ spec fn records_by_old_index(table: LinkTable, after: [Point], removed: Size?) -
       }
     }
   }
-}
-
-spec fn can_renumber(table: LinkTable, others: [Site], from: Size, to: Size) -> Bool {
-  from != to
-    and others.all_distinct(other => other.index)
-    and (every other in others { other.index != to })
-    and table.get(from, from) is none
-    and (every b: Size { table.get(to, b) is none })
-    and every b: Size {
-      table.get(from, b) is none or any other in others { other.index == b }
-    }
 }
 
 proof fn first_decides_without(
