@@ -2,9 +2,13 @@
 
 import neighbors { Move, Point, Skeleton, gabriel }
 import random
+import ../bench/shapes { Shape, place }
+
+type Motion = nudged | turned | sent_away | traded
 
 fn main() -> u8 {
-  if [is_quick_on_the_row(), is_quick_when_scattered()].has(false) { 1 } else { 0 }
+  results = [is_quick_on_the_row(), is_quick_when_scattered(), is_quick_in_every_shape()]
+  if results.has(false) { 1 } else { 0 }
 }
 
 // Halfway through this shift there are two slanted rows, which are slow to edit.
@@ -29,6 +33,35 @@ fn is_quick_when_scattered() -> Bool {
   var rng = random.new(1)
   points = List.filled_by(20_000, _ => Point(rng.below(100_000), rng.below(100_000)))
   keeps_up_with_building("20,000 scattered points", points, shifted(points, 3, -2))
+}
+
+// Moves just a tenth of each shape's points, and then all of them, in several ways.
+fn is_quick_in_every_shape() -> Bool {
+  var rng = random.new(2)
+  for shape in Shape.all {
+    points = List.filled_by(2000, index => place(shape, index, 2000, edit rng))
+    for motion in Motion.all {
+      for count in [200, 2000] {
+        var indexes = List.filled_by(points.size, index => index)
+        rng.shuffle(edit indexes)
+        moves = indexes[..count].map(index => Move { index, point: motion.place_of(points, index) })
+        title = "{shape}, with {count} points {motion}"
+        if not keeps_up_with_building(title, points, moves) { return false }
+      }
+    }
+  }
+
+  true
+}
+
+fn Motion.place_of(self, points: [Point], index: Size) -> Point {
+  Point { x, y } = points[index]
+  match self {
+    :nudged => Point(x - x.sign(), y)
+    :turned => Point(-y, x)
+    :sent_away => Point(x / 2 - 200_000_000, y / 2 + 300_000_000)
+    :traded => points[points.size - 1 - index]
+  }
 }
 
 // Whether a list takes at most ten times as long as building the points from before and after it.
