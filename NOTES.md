@@ -31,4 +31,5 @@ The owner has settled the range of settings, the limit on coordinates, copies of
 - A list of moves is one edit, so rules 10 to 12 hold for it as a whole. An index that comes up more than once ends at the last place given for it. An empty list changes nothing, and gives an empty report.
 - A list of moves fails if any of its indexes isn't a point, and names the first of those in the list.
 - Among a million scattered points, a list of a hundred moves takes about as long as a hundred single moves.
+- A list that moves a tenth of the points or more takes at most ten times as long as two builds: of the points before it, and of those after. A point that comes up several times counts once toward that tenth.
 - Among a million scattered points, a hundred edits, tries or requests for one point's neighbors take less time than building once. A skeleton that grew a point at a time answers about as fast as one built in one go.

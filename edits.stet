@@ -82,6 +82,10 @@ pub fn Skeleton.move_all(edit self, moves: [Move]) -> ignorable List<Change> fai
   // An edit that fails has to change nothing, so every index is checked before the first move.
   for move in moves { _ = @site(move.index) }
 
+  // Single moves pay for every shape on the way, which can be far slower than the first or the
+  // last.
+  if moves_a_tenth(moves, @points.size) { return @rebuild_after(moves) }
+
   var originals = Map<Pair, Setting?>()
   for at, move in moves {
     invariant @points == moved(old @points, moves[..at])
@@ -171,6 +175,34 @@ pub fn Skeleton.try_remove(self, index: Int) -> Removal fails NoSuchPoint {
   changes = @changes(@site(index).index, none)
   last = @points.size - 1
   Removal { renumbered: if index < last { last } else { none }, changes }
+}
+
+// Whether a list moves at least a tenth of the points. One that comes up again only counts once.
+fn moves_a_tenth(moves: [Move], point_count: Size) -> Bool {
+  var indexes = Set<Int>()
+  for move in moves {
+    indexes.add(move.index)
+    if 10 * indexes.size >= point_count { return true }
+  }
+
+  false
+}
+
+// Builds afresh from where the moves leave the points, and reports what that changes.
+fn Skeleton.rebuild_after(edit self, moves: [Move]) -> List<Change> {
+  proved require every move in moves { 0 <= move.index < @points.size }
+  claim @points == moved(old @points, moves)
+  claim is_report(result, old @points, @points, none)
+
+  var points = copy @points
+  for at, move in moves {
+    invariant points == moved(@points, moves[..at])
+
+    points[move.index] = move.point
+  }
+
+  earlier = replace(edit self, Skeleton(points))
+  changes_between(earlier, self)
 }
 
 // What would change if the point at an index, which may be the next one, were at a place or gone.
@@ -292,6 +324,48 @@ fn changes_since(originals: Map<Pair, Setting?>, table: LinkTable) -> List<Chang
   }
 
   changes
+}
+
+// The pairs whose last settings differ between two skeletons, in order.
+fn changes_between(earlier: Skeleton, later: Skeleton) -> List<Change> {
+  claim is_report(result, earlier.points, later.points, none)
+
+  var pairs = earlier.linked_pairs() + later.linked_pairs()
+  pairs.sort()
+  pairs.dedup()
+
+  prove every pair in pairs { pair.0 < pair.1 }
+  prove has_every_link(pairs, earlier.table)
+  prove has_every_link(pairs, later.table)
+
+  var changes = List<Change>()
+  for at, (a, b) in pairs {
+    invariant are_in_order(changes)
+    invariant every change in changes {
+      (any i in 0..at { pairs[i] == (change.a, change.b) })
+        and change.before != change.after
+        and change.before == earlier.table.get(change.a, change.b)
+        and change.after == later.table.get(change.a, change.b)
+    }
+
+    invariant every pair in pairs[..at] {
+      earlier.table.get(pair.0, pair.1) == later.table.get(pair.0, pair.1)
+        or lists(changes, pair.0, pair.1)
+    }
+
+    (before, after) = (earlier.table.get(a, b), later.table.get(a, b))
+    if before != after { changes.push(Change { a, b, before, after }) }
+  }
+
+  changes
+}
+
+// The pairs that are linked at any setting, and so at the narrowest.
+fn Skeleton.linked_pairs(self) -> List<Pair> {
+  claim every pair in result { pair.0 < pair.1 }
+  claim has_every_link(result, @table)
+
+  @links(gabriel).map(link => (link.a, link.b))
 }
 
 // Hands a point's links to an index that has none. Its neighbors are all among the others.

@@ -390,3 +390,11 @@ proof fn differences_are_the_report(
   require are_in_order(changes), are_differences(changes, originals, table)
   claim is_report(changes, start, end, none)
 }
+
+spec fn has_every_link(pairs: [Pair], table: LinkTable) -> Bool {
+  every a: Size {
+    every b: Size {
+      if a < b and table.get(a, b) is not none { pairs.has((a, b)) }
+    }
+  }
+}

@@ -32,7 +32,14 @@ fn is_quick_on_the_row() -> Bool {
 fn is_quick_when_scattered() -> Bool {
   var rng = random.new(1)
   points = List.filled_by(20_000, _ => Point(rng.below(100_000), rng.below(100_000)))
-  keeps_up_with_building("20,000 scattered points", points, shifted(points, 3, -2))
+  moves = shifted(points, 3, -2)
+  var skeleton = Skeleton(points)
+  if not skeleton.move_all(moves).is_empty() {
+    Log.line("shifting scattered points changed some links")
+    return false
+  }
+
+  keeps_up_with_building("20,000 scattered points", points, moves)
 }
 
 // Moves just a tenth of each shape's points, and then all of them, in several ways.

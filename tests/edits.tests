@@ -1,5 +1,6 @@
 import neighbors {
-  Change, Move, NoSuchPoint, Point, Refusal, Setting, Skeleton, gabriel, relative_neighborhood,
+  Change, Link, Move, NoSuchPoint, Point, Refusal, Setting, Skeleton, gabriel,
+  relative_neighborhood,
 }
 import ./layouts { Layout }
 import ./model
@@ -163,6 +164,50 @@ test "a pair that changes and then changes back isn't reported" {
     == "0-2: 2 to none; 0-3: none to 2"
 }
 
+fn row() -> List<Point> { List.filled_by(5000, at => Point(30 * at, 20 * at)) }
+
+fn shift() -> List<Move> {
+  List.filled_by(5000, at => move_to(at, 30 * at - 20_000_000, 20 * at + 30_000_000))
+}
+
+fn row_links() -> List<Link> {
+  List.filled_by(4999, a => Link { a, b: a + 1, last_setting: relative_neighborhood })
+}
+
+test "shifting a whole row changes no link" {
+  var skeleton = Skeleton(row())
+  expect skeleton.move_all(shift()).is_empty()
+  expect skeleton.points == shift().map(move => move.point)
+  expect skeleton.links(gabriel) == row_links()
+  expect skeleton.links(relative_neighborhood) == row_links()
+}
+
+test "a list can shift a row, and then take its first point to the other end" {
+  var skeleton = Skeleton(row())
+  expect written(skeleton.move_all(shift() + [move_to(0, -19_850_000, 30_100_000)]))
+    == "0-1: 2 to none; 0-4999: none to 2"
+  expect skeleton.neighbors_of(0, gabriel) == [4999]
+  expect skeleton.explain(0, 1, gabriel) == :blocked(Refusal { blocker: 2500, last_setting: none })
+}
+
+test "a bad index at the end of a long list leaves the row as it was" {
+  var skeleton = Skeleton(row())
+  expect skeleton.move_all(shift() + [move_to(5000, 0, 0)]) fails NoSuchPoint { index: 5000 }
+  expect skeleton.points == row() and skeleton.links(gabriel) == row_links()
+}
+
+test "a skeleton can be edited after a list has moved all of its points" {
+  var skeleton = three_points()
+  moves: List<Move> = [move_to(0, 100, 100), move_to(1, 110, 100), move_to(2, 105, 107)]
+  expect written(skeleton.move_all(moves)) == "0-1: 61/50 to 37/25"
+
+  addition = skeleton.add(Point(105, 104))
+  expect addition.index == 3
+  expect written(addition.changes)
+    == "0-1: 37/25 to none; 0-2: 2 to none; 0-3: none to 2; "
+      + "1-2: 2 to none; 1-3: none to 2; 2-3: none to 2"
+}
+
 type Step = add | move | remove
 
 // Takes a step in the skeleton and in a plain list, and compares it with one that's built afresh.
@@ -244,6 +289,13 @@ test "each layout has the model's report for a list of moves" {
   check_moves(layout.points(50, seed: 25), moves)
 }
 
+test "each layout has the model's report for a list that moves a tenth of it, or just under" {
+  (layout, count) = (each(Layout.all), each(4, 5))
+  places = layout.points(12, seed: 27)
+  moves = List.filled_by(places.size, at => Move { index: at % count * 11, point: places[at] })
+  check_moves(layout.points(50, seed: 28), moves)
+}
+
 type Picks = List<(Size, Place)> where it.size <= 30
 
 test "any list of moves ends as single moves do, with the model's report" (
@@ -253,6 +305,15 @@ test "any list of moves ends as single moves do, with the model's report" (
   points = Layout.lattice.points(start + 1, seed: 26)
   check_moves(points, picks.map(((pick, place)) => Move {
     index: pick % points.size,
+    point: place.point(),
+  }))
+}
+
+// Five of these points are under a tenth, so the moves are made one at a time.
+test "any list that moves only a few of the points does too" (picks: Picks) {
+  points = Layout.lattice.points(51, seed: 29)
+  check_moves(points, picks.map(((pick, place)) => Move {
+    index: pick % 5 * 11,
     point: place.point(),
   }))
 }
