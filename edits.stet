@@ -82,8 +82,7 @@ pub fn Skeleton.move_all(edit self, moves: [Move]) -> ignorable List<Change> fai
   // An edit that fails has to change nothing, so every index is checked before the first move.
   for move in moves { _ = @site(move.index) }
 
-  // Single moves pay for every shape on the way, which can be far slower than the first or the
-  // last.
+  // Single moves pay for every shape on the way, which can be far slower than either end.
   if moves_a_tenth(moves, @points.size) { return @rebuild_after(moves) }
 
   var originals = Map<Pair, Setting?>()
@@ -195,11 +194,7 @@ fn Skeleton.rebuild_after(edit self, moves: [Move]) -> List<Change> {
   claim is_report(result, old @points, @points, none)
 
   var points = copy @points
-  for at, move in moves {
-    invariant points == moved(@points, moves[..at])
-
-    points[move.index] = move.point
-  }
+  for move in moves { points[move.index] = move.point }
 
   earlier = replace(edit self, Skeleton(points))
   changes_between(earlier, self)

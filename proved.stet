@@ -137,7 +137,6 @@ pub proof fn graph_is_connected(
       Ratio.of(setting),
       Ratio.of(relative_neighborhood),
     )
-    prove if skeleton.links(setting) returns links { has_link(links, low, high) }
   }
 }
 
@@ -155,6 +154,7 @@ pub proof fn same_points_give_same_links(one: Skeleton, other: Skeleton, setting
       link_is_listed(one.points, setting, theirs, link)
     }
 
+    // The same argument holds the other way around.
     prove every link in theirs { mine.has(link) } by {
       link_is_listed(one.points, setting, mine, link)
     }
@@ -297,7 +297,6 @@ proof fn link_is_listed(points: [Point], setting: Setting, links: [Link], link: 
   require is_true_link(points, link), is_clear(points, points[link.a], points[link.b], setting)
   claim links.has(link)
 
-  prove has_link(links, link.a, link.b)
   prove every other in links {
     if other.a == link.a and other.b == link.b { other == link }
   } by {
