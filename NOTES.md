@@ -1,10 +1,9 @@
 # Notes
 
 ## Open questions
-- When a list of moves has a bad index, should the moves before it stay made? The ticket "Move several points in one call" says that the call "stops at" that index, which could mean so. But that would break rule 12, and leave changes that no report lists. So none of the moves is made.
-- Should a list's report repeat a pair that several of its moves change? That ticket says that it "gathers the moves' changes", which could mean so. But that would break rule 11. So a pair is listed once, from before the list to after it, and not at all if it ends as it began.
+None.
 
-The owner has settled the range of settings, the limit on coordinates, copies of a point and the slow shapes, each as README.md gives it.
+The owner has settled the range of settings, the limit on coordinates, copies of a point, the slow shapes and edits, what a list of moves reports and what it does with a bad index, each as README.md gives it.
 
 ## Rules that must always hold
 1. Two of my points are linked exactly when none of the others is strictly inside the region between them.
@@ -21,8 +20,10 @@ The owner has settled the range of settings, the limit on coordinates, copies of
 12. A try, or an edit that fails, changes no answer.
 13. After a list of moves succeeds, every answer is the one that I'd get by making those moves singly, in that order.
 14. A list of one move gives just the report that the single move gives.
+15. A program that uses any of the package's calls can be proved and released, with no proof work of mine.
 
 ## Other rules
+- Programs that trust a published version assume its claims, and don't have to prove them.
 - No points, or one, make a graph with no links.
 - An added point gets the next index, and a moved point keeps its own. When a point is removed, the last point takes over its index, and no other index changes.
 - A report names points by their indexes before the edit, and an added point by the index that it gets. Its pairs are in the order of links. Being renumbered is not a change.
@@ -32,4 +33,4 @@ The owner has settled the range of settings, the limit on coordinates, copies of
 - A list of moves fails if any of its indexes isn't a point, and names the first of those in the list.
 - Among a million scattered points, a list of a hundred moves takes about as long as a hundred single moves.
 - A list that moves a tenth of the points or more takes at most ten times as long as two builds: of the points before it, and of those after. A point that comes up several times counts once toward that tenth.
-- Among a million scattered points, a hundred edits, tries or requests for one point's neighbors take less time than building once. A skeleton that grew a point at a time answers about as fast as one built in one go.
+- Among a million scattered points, a hundred edits or tries at places among the points, or a hundred requests for one point's neighbors, take less time than building once. Edits and tries far outside the points may take longer. A skeleton that grew a point at a time answers about as fast as one built in one go.
