@@ -134,8 +134,9 @@ fn main() {
 
 ## Speed
 Candidate links are tested against a grid that gets finer where the points crowd. A million
-scattered or clustered points take about 4 seconds and 200 MB, and an edit only looks at the points
-around it. These times are for a million scattered points:
+scattered or clustered points take about 4 seconds and 200 MB. With a thousand strays at all
+distances around them, that's 7 seconds and 420 MB. An edit among scattered points only looks at
+those around it. These times are for a million of them, added and edited at random places:
 
 | Call | Built in one go | Grown from empty |
 |-|-|-|
@@ -149,7 +150,9 @@ around it. These times are for a million scattered points:
 | `move_all` of 100 moves | 40 ms | 39 ms |
 | 100 of `remove`, or of `try_remove` | 26 ms, 14 ms | 26 ms, 14 ms |
 
-An edit far outside all the points looks at those along the near edge, which takes up to about 20 ms.
+A list that moves a tenth of the points or more builds afresh, so it takes little longer than
+building from where they end up, and needs memory for both skeletons. Shifting all of the million
+takes 4.6 s and 450 MB. A list that moves fewer points takes as long as its single moves.
 
 Points that densely line a wide gap, in slanted rows or in curves, are much slower. Their time can
 grow with the square of their number, or faster. bench/main.stet times these shapes and others:
@@ -162,10 +165,23 @@ grow with the square of their number, or faster. bench/main.stet times these sha
 | Two slanted rows, thousands of times farther apart than they're long | 4 s | 70 s |
 | Two rough slanted rows, 80 times farther apart than they're long | 3.6 s | 22 s for only 50,000 |
 
-Edits are slow in those shapes too. They're also slow on a lone ring, or beside a lone straight row,
-slanted or level, although those build quickly. Such an edit looks at every point of the row or the
-curve, so one edit or try can take about as long as building again. A ring of 100,000 points builds
-in 0.18 s, and a move in it takes 0.2 s.
+### Slow edits
+Edits and tries are slow in those shapes too. They're also slow far outside the points, and on or
+beside a row, a curve or a straight edge, since they look at all the points along it. So the order
+of adding matters, and an edit can take far longer than the build did:
+
+| Points | Building | Editing |
+|-|-|-|
+| A million scattered in a square of side 100,000 | 4.2 s | 3 to 100 ms for one try far outside, depending on the direction |
+| A ring of 100,000, of radius 1,000,000,000 | 0.2 s | 0.2 s for one move along it, and 12 s to try adding its center |
+| A lattice 1,000 wide and 100 high | 0.3 s | 46 s to add row by row, and 7 s shuffled |
+| 30,000 scattered | 0.1 s | 40 s to add from the outside in, and 2 s shuffled |
+| A winding track of 20,000 | 22 ms | 39 s to add in order, and 58 s shuffled |
+| A slanted row of 5,000 | 4 ms | 1.4 s for a list that shifts 499 far away, and 5 ms if it shifts 500 or all |
+
+If you have the points already, build from them in one go. If you don't need the reports, building
+afresh is also quicker than moving more than about 2% of scattered points, than fifty of the slowest
+edits far outside a million, or than even a few edits along a row or a curve.
 
 ## What's proved
 For any points and any setting:
@@ -206,12 +222,16 @@ tries, which recurse once for each level of the grid. The grid is proved to have
 - How points, settings and failures are printed, and `approximate()`.
 - That the grid leaves few candidate links among scattered points, clusters and many small rings
   with hubs.
+- That a program which uses the package can be proved and released. test/callers.sh ships each
+  example above, each call alone and all the calls together. slow/publish.sh checks that programs
+  which trust a published version can assume its claims.
 
 Edits' speed is only tested too. The tests check that an edited grid is the same one that would be
 built afresh, so that edits don't wear it down. test/edits.stet checks that among a million points,
 a hundred edits, tries or calls of `neighbors_of` take less time than building, and that a list of a
-hundred moves takes at most twice as long as making them singly. The times above were measured by
-hand.
+hundred moves takes at most twice as long as making them singly. test/shifts.stet checks that a
+list which moves a tenth of the points or more takes at most ten times as long as building the
+points from before it and those from after it. The times above were measured by hand.
 
 The tests also compare the graphs, blockers and reports with a slow model, on ties, lines, circles,
 repeated points and extreme coordinates. They take every pair of up to 80 points (50 for reports),
