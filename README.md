@@ -222,9 +222,10 @@ tries, which recurse once for each level of the grid. The grid is proved to have
 - How points, settings and failures are printed, and `approximate()`.
 - That the grid leaves few candidate links among scattered points, clusters and many small rings
   with hubs.
-- That a program which uses the package can be proved and released. test/callers.sh ships each
-  example above, each call alone and all the calls together. slow/publish.sh checks that programs
-  which trust a published version can assume its claims.
+- That a program which uses the package can be proved and released. test/callers.sh ships the first
+  example above, and slow/callers.sh ships each example, each call alone and all the calls together.
+  slow/publish.sh checks that programs which trust a published version can assume its claims. Run
+  the two in slow/ by hand after changing a claim or a proof.
 
 Edits' speed is only tested too. The tests check that an edited grid is the same one that would be
 built afresh, so that edits don't wear it down. test/edits.stet checks that among a million points,

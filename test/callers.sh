@@ -40,10 +40,13 @@ for nth in $(seq "$(grep -c '^```stet$' "$package/README.md")"); do
   block stet "$nth" > main.stet
   block text "$nth" > expected
   ship "the README's example $nth"
+
+  # The rest take over a minute, so they're left to slow/callers.sh.
+  [ "${1-}" = all ] || exit $status
 done
 
-# Which claims a caller proves depends on the code that it reaches, so a program with fewer calls can
-# fail where one with more passes. Each of these is shipped alone, and then they all are together.
+# Which claims a caller proves depends on the code that it reaches, so a program with fewer calls
+# can fail where one with more passes. Each of these is shipped alone, and then all together.
 cat > calls <<'END'
 Point(1, 2) => (1, 2)
 Setting(6, 4) => 3/2
@@ -52,7 +55,7 @@ Setting(3, 2).is_wider_than(gabriel) => true
 Setting(3, 2).approximate() => 1.5
 Skeleton([Point(0, 0)]).points.size => 1
 Skeleton([Point(0, 0), Point(10, 0)]).links(gabriel).size => 1
-skeleton.neighbors(relative_neighborhood) => [[2], [2], [0, 1]]
+skeleton.neighbors(Setting(2, 1)) => [[2], [2], [0, 1]]
 skeleton.neighbors_of(0, gabriel) => [1, 2]
 skeleton.explain(0, 1, Setting(3, 2)) is :blocked(_) => true
 skeleton.add(Point(5, 20)).index => 3
@@ -69,7 +72,7 @@ ship_calls() {
   awk -F ' => ' '{ print $2 }' chosen > expected
   awk -F ' => ' '
     BEGIN {
-      print "import geo/neighbors { Move, Point, Setting, Skeleton, gabriel, relative_neighborhood }"
+      print "import geo/neighbors { Move, Point, Setting, Skeleton, gabriel }"
     }
     {
       print "fn call_" NR "() {"
