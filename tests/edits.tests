@@ -15,6 +15,10 @@ fn name(last: Setting?) -> Text {
   if last is some(setting) { "{setting}" } else { "none" }
 }
 
+fn written_links(skeleton: Skeleton) -> Text {
+  skeleton.links(gabriel).map(link => "{link.a}-{link.b} to {link.last_setting}").join("; ")
+}
+
 fn three_points() -> Skeleton { Skeleton([Point(0, 0), Point(10, 0), Point(5, 6)]) }
 
 fn five_points() -> Skeleton {
@@ -42,8 +46,7 @@ test "a removal is reported by the old indexes" {
   expect written(removal.changes)
     == "0-1: 61/50 to none; 1-2: 2 to none; 1-3: 2 to none; 1-4: 89/50 to none; 2-3: 61/38 to 2"
   expect skeleton.points == [Point(0, 0), Point(20, 0), Point(5, 6), Point(15, 8)]
-  expect skeleton.links(gabriel).map(link => "{link.a}-{link.b} to {link.last_setting}")
-    == ["0-2 to 2", "1-3 to 2", "2-3 to 2"]
+  expect written_links(skeleton) == "0-2 to 2; 1-3 to 2; 2-3 to 2"
 }
 
 test "a try changes nothing, and gives the report that the edit then does" {
@@ -75,6 +78,27 @@ test "a link only appears when the last copy of its blocker goes" {
   second = skeleton.remove(2)
   expect second.renumbered is none
   expect written(second.changes) == "0-1: none to 2; 0-2: 2 to none; 1-2: 2 to none"
+}
+
+test "a point can be moved onto another, and then take over its index" {
+  var skeleton = three_points()
+  expect written(skeleton.move(2, Point(10, 0))) == "0-1: 61/50 to 2"
+
+  removal = skeleton.remove(1)
+  expect removal.renumbered == 2 and written(removal.changes) == "0-1: 2 to none; 1-2: 2 to none"
+  expect skeleton.points == [Point(0, 0), Point(10, 0)]
+  expect written_links(skeleton) == "0-1 to 2"
+}
+
+test "editing a skeleton leaves an earlier copy of it as it was" {
+  var original = three_points()
+  duplicate = copy original
+  original.move_all([Move { index: 2, point: Point(5, 4) }])
+  original.remove(0)
+  expect original.points == [Point(5, 4), Point(10, 0)]
+  expect written_links(original) == "0-1 to 2"
+  expect duplicate.points == [Point(0, 0), Point(10, 0), Point(5, 6)]
+  expect written_links(duplicate) == "0-1 to 61/50; 0-2 to 2; 1-2 to 2"
 }
 
 test "a skeleton can start empty, reach the farthest places and be emptied" {
@@ -162,6 +186,30 @@ test "a pair that changes and then changes back isn't reported" {
   var row = Skeleton([Point(0, 0), Point(10, 0), Point(5, 0), Point(20, 0)])
   expect written(row.move_all([move_to(2, 20, 0), move_to(3, 5, 0)]))
     == "0-2: 2 to none; 0-3: none to 2"
+}
+
+// Two of these 21 points are under a tenth of them, and three are over.
+fn street() -> Skeleton {
+  Skeleton(three_points().points + List.filled_by(18, at => Point(100 * (at + 1), 0)))
+}
+
+test "on a street, a point that moves twice is reported from its start to its end" {
+  var onward = street(), back = street()
+  expect written(onward.move_all([move_to(2, 5, 4), move_to(2, 5, 7)])) == "0-1: 61/50 to 37/25"
+  expect back.move_all([move_to(2, 25, 1), move_to(2, 5, 6)]).is_empty()
+}
+
+test "on a street, two points trade places, with or without a third that stays put" {
+  trade: List<Move> = [move_to(0, 10, 0), move_to(1, 0, 0)]
+  var skeleton = street()
+  expect written(skeleton.move_all(each(trade, trade + [move_to(2, 5, 6)])))
+    == "0-3: none to 2; 1-3: 2 to none"
+}
+
+test "on a street, a list that fails doesn't make the move before its bad index" {
+  var skeleton = street()
+  expect skeleton.move_all([move_to(2, 5, 4), move_to(21, 0, 0)]) fails NoSuchPoint { index: 21 }
+  expect skeleton.links(gabriel)[0] == Link { a: 0, b: 1, last_setting: Setting(61, 50) }
 }
 
 fn row() -> List<Point> { List.filled_by(5000, at => Point(30 * at, 20 * at)) }

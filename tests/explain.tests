@@ -34,6 +34,24 @@ test "a pair has to be two of the points" {
   expect Skeleton([]).explain(0, 1, gabriel) fails :no_such_point(0)
 }
 
+test "the first index that isn't a point is named, even if the two are the same" {
+  skeleton = link_beside(5, 6)
+  message = ("{skeleton.explain(7, 7, gabriel)}") catch problem { "{problem}" }
+  expect message == "there is no point 7"
+  expect skeleton.explain(5, -1, gabriel) fails :no_such_point(5)
+  expect skeleton.explain(-1, 5, gabriel) fails :no_such_point(-1)
+}
+
+test "a link across the whole plane has an exact last setting, barely past 1" {
+  skeleton = Skeleton([Point(-1_000_000_000, 0), Point(1_000_000_000, 0), Point(1, 1_000_000_000)])
+  last_setting = Setting(1_999_999_998_000_000_001, 1_999_999_998_000_000_000)
+  link = Link { a: 0, b: 1, last_setting }
+  expect skeleton.links(last_setting).has(link)
+  expect skeleton.explain(0, 1, last_setting) == :linked(link)
+  expect skeleton.explain(0, 1, Setting(1_000_000_001, 1_000_000_000))
+    == :blocked(Refusal { blocker: 2, last_setting })
+}
+
 test "a link's region is empty, and a refusal names a point that's strictly inside" {
   points = each(Layout.all).points(40, seed: 3)
   width = each((1, 1), (7, 5), (2, 1))
