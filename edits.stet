@@ -213,30 +213,18 @@ fn Skeleton.changes(self, index: Size, place: Point?) -> List<Change> {
   var pairs = List<(Size, Size)>()
   if @points.get(index) is some(point) { pairs.append(@pairs_at(index, point)) }
   if place is some(point) { pairs.append(@pairs_at(index, point)) }
-  pairs.sort()
-  pairs.dedup()
-
-  prove every pair in pairs { pair.0 < pair.1 }
 
   // A pair can only change if the point matters to it at its old place or at its new one.
   prove covers_changes(pairs, @points, index, @points.get(index))
   prove covers_changes(pairs, @points, index, place)
 
-  var changes = List<Change>()
-  for at, (a, b) in pairs {
-    invariant every change in changes {
-      (any i in 0..at { pairs[i] == (change.a, change.b) })
-        and change.before != change.after
-        and change.before == @table.get(change.a, change.b)
-        and lasts_with(@points, index, place, change.a, change.b, change.after)
-    }
-
-    before = @table.get(a, b)
-    after = @last_setting_after(index, place, a, b)
-    if before != after { changes.push(Change { a, b, before, after }) }
-  }
-
-  proof changes_are_the_report(@table, @points, index, place, pairs, changes)
+  spec compared = pairs
+  changes = changes_among(
+    pairs,
+    before: (a, b) => @table.get(a, b),
+    after: (a, b) => @last_setting_after(index, place, a, b),
+  )
+  proof changes_are_the_report(@table, @points, index, place, compared, changes)
   changes
 }
 
@@ -300,38 +288,49 @@ fn changes_since(originals: Map<Pair, Setting?>, table: LinkTable) -> List<Chang
   claim are_in_order(result)
   claim are_differences(result, originals, table)
 
-  pairs = originals.keys().sorted()
-  var changes = List<Change>()
-  for at, (a, b) in pairs {
-    invariant every change in changes {
-      (any i in 0..at { pairs[i] == (change.a, change.b) })
-        and change.before != change.after
-        and change.before == originals[(change.a, change.b)]
-        and change.after == table.get(change.a, change.b)
-    }
-
-    invariant every pair in pairs[..at] {
-      originals[pair] == table.get(pair.0, pair.1) or lists(changes, pair.0, pair.1)
-    }
-
-    (before, after) = (originals[(a, b)], table.get(a, b))
-    if before != after { changes.push(Change { a, b, before, after }) }
-  }
-
-  changes
+  changes_among(
+    originals.keys(),
+    before: (a, b) => originals[(a, b)],
+    after: (a, b) => table.get(a, b),
+  )
 }
 
 // The pairs whose last settings differ between two skeletons, in order.
 fn changes_between(earlier: Skeleton, later: Skeleton) -> List<Change> {
   claim is_report(result, earlier.points, later.points, none)
 
-  var pairs = earlier.linked_pairs() + later.linked_pairs()
-  pairs.sort()
-  pairs.dedup()
-
-  prove every pair in pairs { pair.0 < pair.1 }
+  pairs = earlier.linked_pairs() + later.linked_pairs()
   prove has_every_link(pairs, earlier.table)
   prove has_every_link(pairs, later.table)
+
+  changes_among(
+    pairs,
+    before: (a, b) => earlier.table.get(a, b),
+    after: (a, b) => later.table.get(a, b),
+  )
+}
+
+// Reports on those of the pairs whose last settings differ. They may come in any order, or twice.
+fn changes_among(
+  take pairs: List<Pair>,
+  before: pure fn(Size, Size) -> Setting?,
+  after: pure fn(Size, Size) -> Setting?,
+) -> List<Change> {
+  proved require every pair in pairs { pair.0 < pair.1 }
+  claim are_in_order(result)
+  claim every change in result {
+    (old pairs).has((change.a, change.b))
+      and change.before != change.after
+      and change.before == before(change.a, change.b)
+      and change.after == after(change.a, change.b)
+  }
+
+  claim every pair in old pairs {
+    before(pair.0, pair.1) == after(pair.0, pair.1) or lists(result, pair.0, pair.1)
+  }
+
+  pairs.sort()
+  pairs.dedup()
 
   var changes = List<Change>()
   for at, (a, b) in pairs {
@@ -339,17 +338,16 @@ fn changes_between(earlier: Skeleton, later: Skeleton) -> List<Change> {
     invariant every change in changes {
       (any i in 0..at { pairs[i] == (change.a, change.b) })
         and change.before != change.after
-        and change.before == earlier.table.get(change.a, change.b)
-        and change.after == later.table.get(change.a, change.b)
+        and change.before == before(change.a, change.b)
+        and change.after == after(change.a, change.b)
     }
 
     invariant every pair in pairs[..at] {
-      earlier.table.get(pair.0, pair.1) == later.table.get(pair.0, pair.1)
-        or lists(changes, pair.0, pair.1)
+      before(pair.0, pair.1) == after(pair.0, pair.1) or lists(changes, pair.0, pair.1)
     }
 
-    (before, after) = (earlier.table.get(a, b), later.table.get(a, b))
-    if before != after { changes.push(Change { a, b, before, after }) }
+    change = Change { a, b, before: before(a, b), after: after(a, b) }
+    if change.before != change.after { changes.push(change) }
   }
 
   changes
