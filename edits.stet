@@ -1,19 +1,12 @@
-// Adds, moves and removes points, and reports which links that changes.
+// Adds, moves or removes one point, and reports which links that changes.
 
 part of neighbors
-
-// A pair whose last setting an edit changes. a is the lower index, and both are from before the
-// edit, except that an added point has the index that it gets. none means no link at any setting.
-pub data Change { a: Size, b: Size, before: Setting?, after: Setting? }
 
 // index is the new point's.
 pub data Addition { index: Size, changes: List<Change> }
 
 // renumbered is the old index of the point that takes over the removed one's, if any does.
 pub data Removal { renumbered: Size?, changes: List<Change> }
-
-// The point at `index` goes to `point`.
-pub data Move { index: Int, point: Point }
 
 // Adds a point, which gets the next index.
 pub fn Skeleton.add(edit self, point: Point) -> ignorable Addition {
@@ -63,43 +56,6 @@ pub fn Skeleton.move(edit self, index: Int, point: Point) -> ignorable List<Chan
   @root = @root.excluding(site).including(Site { index, point })
   @points[index] = point
   changes
-}
-
-// Makes the moves in order, as one edit. The report compares the end with the start, so it leaves
-// out a pair that changes and then changes back.
-pub fn Skeleton.move_all(edit self, moves: [Move]) -> ignorable List<Change> fails NoSuchPoint {
-  claim terminates
-  claim never panics except ["deep recursion"]
-  claim succeeds == every move in moves { 0 <= move.index < (old @points).size }
-  claim if fails problem {
-    identical(self, old self)
-      and problem.index == moves.first_where(move => not (0 <= move.index < @points.size))?.index
-  }
-
-  claim if succeeds { @points == moved(old @points, moves) }
-  claim if succeeds { is_report(result, old @points, @points, none) }
-
-  // An edit that fails has to change nothing, so every index is checked before the first move.
-  for move in moves { _ = @site(move.index) }
-
-  // Single moves pay for every shape on the way, which can be far slower than either end.
-  if moves_a_tenth(moves, @points.size) { return @rebuild_after(moves) }
-
-  var originals = Map<Pair, Setting?>()
-  for at, move in moves {
-    invariant @points == moved(old @points, moves[..at])
-    invariant remembers(originals, @table, old @points)
-
-    spec before = self
-    spec earlier = originals
-    changes = @move(move.index, move.point)
-    keep_originals(edit originals, changes)
-    proof originals_outlast_a_move(earlier, originals, before, self, changes, old @points)
-  }
-
-  report = changes_since(originals, @table)
-  proof differences_are_the_report(originals, @table, report, old @points, @points)
-  report
 }
 
 // Removes a point. The last point takes over its index, unless it was itself the last.
@@ -176,30 +132,6 @@ pub fn Skeleton.try_remove(self, index: Int) -> Removal fails NoSuchPoint {
   Removal { renumbered: if index < last { last } else { none }, changes }
 }
 
-// Whether a list moves at least a tenth of the points. One that comes up again only counts once.
-fn moves_a_tenth(moves: [Move], point_count: Size) -> Bool {
-  var indexes = Set<Int>()
-  for move in moves {
-    indexes.add(move.index)
-    if 10 * indexes.size >= point_count { return true }
-  }
-
-  false
-}
-
-// Builds afresh from where the moves leave the points, and reports what that changes.
-fn Skeleton.rebuild_after(edit self, moves: [Move]) -> List<Change> {
-  proved require every move in moves { 0 <= move.index < @points.size }
-  claim @points == moved(old @points, moves)
-  claim is_report(result, old @points, @points, none)
-
-  var points = copy @points
-  for move in moves { points[move.index] = move.point }
-
-  earlier = replace(edit self, Skeleton(points))
-  changes_between(earlier, self)
-}
-
 // What would change if the point at an index, which may be the next one, were at a place or gone.
 fn Skeleton.changes(self, index: Size, place: Point?) -> List<Change> {
   proved require is_edit(@points, index, place)
@@ -270,97 +202,6 @@ fn record(edit table: LinkTable, changes: [Change]) {
   for change in changes { table.set(change.a, change.b, change.after) }
 }
 
-// Keeps the last setting that each pair had before its first change.
-fn keep_originals(edit originals: Map<Pair, Setting?>, changes: [Change]) {
-  claim has_kept(originals, old originals, changes)
-
-  for at, change in changes {
-    invariant has_kept(originals, old originals, changes[..at])
-
-    pair = (change.a, change.b)
-    if not originals.has(pair) { originals[pair] = change.before }
-  }
-}
-
-// The pairs whose last settings are no longer their original ones, in order.
-fn changes_since(originals: Map<Pair, Setting?>, table: LinkTable) -> List<Change> {
-  proved require every pair, _ in originals { pair.0 < pair.1 }
-  claim are_in_order(result)
-  claim are_differences(result, originals, table)
-
-  changes_among(
-    originals.keys(),
-    before: (a, b) => originals[(a, b)],
-    after: (a, b) => table.get(a, b),
-  )
-}
-
-// The pairs whose last settings differ between two skeletons, in order.
-fn changes_between(earlier: Skeleton, later: Skeleton) -> List<Change> {
-  claim is_report(result, earlier.points, later.points, none)
-
-  pairs = earlier.linked_pairs() + later.linked_pairs()
-  prove has_every_link(pairs, earlier.table)
-  prove has_every_link(pairs, later.table)
-
-  changes_among(
-    pairs,
-    before: (a, b) => earlier.table.get(a, b),
-    after: (a, b) => later.table.get(a, b),
-  )
-}
-
-// Reports on those of the pairs whose last settings differ. They may come in any order, or twice.
-fn changes_among(
-  take pairs: List<Pair>,
-  before: pure fn(Size, Size) -> Setting?,
-  after: pure fn(Size, Size) -> Setting?,
-) -> List<Change> {
-  proved require every pair in pairs { pair.0 < pair.1 }
-  claim are_in_order(result)
-  claim every change in result {
-    (old pairs).has((change.a, change.b))
-      and change.before != change.after
-      and change.before == before(change.a, change.b)
-      and change.after == after(change.a, change.b)
-  }
-
-  claim every pair in old pairs {
-    before(pair.0, pair.1) == after(pair.0, pair.1) or lists(result, pair.0, pair.1)
-  }
-
-  pairs.sort()
-  pairs.dedup()
-
-  var changes = List<Change>()
-  for at, (a, b) in pairs {
-    invariant are_in_order(changes)
-    invariant every change in changes {
-      (any i in 0..at { pairs[i] == (change.a, change.b) })
-        and change.before != change.after
-        and change.before == before(change.a, change.b)
-        and change.after == after(change.a, change.b)
-    }
-
-    invariant every pair in pairs[..at] {
-      before(pair.0, pair.1) == after(pair.0, pair.1) or lists(changes, pair.0, pair.1)
-    }
-
-    change = Change { a, b, before: before(a, b), after: after(a, b) }
-    if change.before != change.after { changes.push(change) }
-  }
-
-  changes
-}
-
-// The pairs that are linked at any setting, and so at the narrowest.
-fn Skeleton.linked_pairs(self) -> List<Pair> {
-  claim every pair in result { pair.0 < pair.1 }
-  claim has_every_link(result, @table)
-
-  @links(gabriel).map(link => (link.a, link.b))
-}
-
 // Hands a point's links to an index that has none. Its neighbors are all among the others.
 fn renumber(edit table: LinkTable, others: [Site], from: Size, to: Size) {
   proved require can_renumber(table, others, from, to)
@@ -393,61 +234,6 @@ fn renumber(edit table: LinkTable, others: [Site], from: Size, to: Size) {
 // The claims above are written in these terms. One that a `proved require` names has to be here and
 // not in proofs/, or a published version leaves all of its proofs to its users.
 
-// The points after some moves, made in order. A move whose index isn't a point's is left out.
-pub spec fn moved(points: [Point], moves: [Move]) -> [Point] {
-  claim result.size == points.size
-
-  last = moves.last() else return points
-  before = moved(points, moves[..moves.size - 1])
-  if 0 <= last.index < points.size { before.with_item_at(last.index, last.point) } else { before }
-}
-
-// Whether the changes are exactly the pairs whose last settings differ between two lists of points,
-// in order. `removed` is the index that the last point took over, if one was removed.
-pub spec fn is_report(changes: [Change], before: [Point], after: [Point], removed: Size?) -> Bool {
-  opaque
-  are_in_order(changes)
-    and (every change in changes { is_true_change(change, before, after, removed) })
-    and every a: Size {
-      every b: Size {
-        every setting: Setting {
-          if a < b
-              and are_neighbors(before, a, b, setting)
-                != end_as_neighbors(after, removed, a, b, setting) {
-            lists(changes, a, b)
-          }
-        }
-      }
-    }
-}
-
-pub spec fn is_true_change(
-  change: Change,
-  before: [Point],
-  after: [Point],
-  removed: Size?,
-) -> Bool {
-  change.before != change.after and every setting: Setting {
-    reaches(change.before, setting) == are_neighbors(before, change.a, change.b, setting)
-      and reaches(change.after, setting)
-        == end_as_neighbors(after, removed, change.a, change.b, setting)
-  }
-}
-
-// Whether two points, named as they were before an edit, are neighbors after it. A removed point
-// trades indexes with the last one, and so is left past the end.
-pub spec fn end_as_neighbors(
-  after: [Point],
-  removed: Size?,
-  a: Size,
-  b: Size,
-  setting: Setting,
-) -> Bool {
-  index = removed else return are_neighbors(after, a, b, setting)
-  last = Size.of(after.size) else return false
-  are_neighbors(after, swapped(a, last, index), swapped(b, last, index), setting)
-}
-
 spec fn is_edit(points: [Point], index: Size, place: Point?) -> Bool {
   index < points.size or (index == points.size and place is not none)
 }
@@ -461,19 +247,4 @@ spec fn can_renumber(table: LinkTable, others: [Site], from: Size, to: Size) -> 
     and every b: Size {
       table.get(from, b) is none or any other in others { other.index == b }
     }
-}
-
-spec fn swapped(index: Size, one: Size, other: Size) -> Size {
-  if index == one { other } else if index == other { one } else { index }
-}
-
-spec fn lists(changes: [Change], a: Size, b: Size) -> Bool {
-  any change in changes { change.a == a and change.b == b }
-}
-
-spec fn are_in_order(changes: [Change]) -> Bool {
-  every j in 0..changes.size {
-    changes[j].a < changes[j].b
-      and every i in 0..j { (changes[i].a, changes[i].b) < (changes[j].a, changes[j].b) }
-  }
 }

@@ -13,7 +13,8 @@ import ./search/blockers { Blocker }
 import ./search/candidates
 import ./search/grid { Cell, Site }
 
-part edits, proofs/edits, proofs/neighbors
+part edits, move_lists, reports
+part proofs/edits, proofs/move_lists, proofs/neighbors
 
 // New links wait in batches, each of which is freed once it's in the table. With one list, they'd
 // all be in memory twice.
