@@ -182,7 +182,7 @@ fn Skeleton.last_setting_after(self, index: Size, place: Point?, a: Size, b: Siz
     is_clear_without(@points, index, from, to, setting)
       == not blockers.clearance(first).is_below(Ratio.of(setting))
   } by {
-    first_decides_without(@root, @points, index, from, to, first, setting)
+    first_decides(@root, @points, index, from, to, first, setting)
   }
 
   // The grid doesn't have the point at its new place, where it may be the first to enter.

@@ -66,7 +66,7 @@ NoSuchPoint is Shown {
 // The graphs of some points at every setting. A point is named by its index in `points`.
 pub type Skeleton { pub readonly points: List<Point>, root: Cell, table: LinkTable }
   claim @root.holds_exactly(@points)
-  claim records(@table, @points)
+  claim records(@table, @points, none)
 
 // Finds every link, and the last setting that has it.
 pub fn Skeleton.new(points: [Point]) -> Skeleton {
@@ -350,12 +350,13 @@ spec fn has_links_from(points: [Point], links: [Link], a: Size) -> Bool {
   }
 }
 
-// Whether the table has the right last setting for every pair of the points, and no other links.
-spec fn records(table: LinkTable, points: [Point]) -> Bool {
+// Whether the table has the right last setting for every pair of the points, and no other links. If
+// a point has just been removed, the table still names the others by their indexes from before.
+spec fn records(table: LinkTable, points: [Point], removed: Size?) -> Bool {
   every a: Size {
     every b: Size {
       every setting: Setting {
-        reaches(table.get(a, b), setting) == are_neighbors(points, a, b, setting)
+        reaches(table.get(a, b), setting) == end_as_neighbors(points, removed, a, b, setting)
       }
     }
   }

@@ -13,16 +13,6 @@ spec fn edited(points: [Point], index: Size, place: Point?) -> [Point] {
   if place is some(point) { points.with_item_at(index, point) } else { points.swap_removed(index) }
 }
 
-spec fn is_clear_without(
-  points: [Point],
-  index: Size,
-  a: Point,
-  b: Point,
-  setting: Setting,
-) -> Bool {
-  every at, point in points { at == index or not is_inside(a, b, setting, point) }
-}
-
 spec fn is_clear_with(
   points: [Point],
   index: Size,
@@ -75,35 +65,6 @@ spec fn has_recorded(table: LinkTable, earlier: LinkTable, changes: [Change]) ->
     every b: Size {
       a > b or table.get(a, b) == earlier.get(a, b) or lists(changes, a, b)
     }
-  }
-}
-
-// Whether the table is right for the points after an edit, by their indexes from before it.
-spec fn records_by_old_index(table: LinkTable, after: [Point], removed: Size?) -> Bool {
-  every a: Size {
-    every b: Size {
-      every setting: Setting {
-        reaches(table.get(a, b), setting) == end_as_neighbors(after, removed, a, b, setting)
-      }
-    }
-  }
-}
-
-proof fn first_decides_without(
-  root: Cell,
-  points: [Point],
-  index: Size,
-  a: Point,
-  b: Point,
-  first: Blocker?,
-  setting: Setting,
-) {
-  require root.holds_exactly(points), blockers.settles(root, a, b, index, first)
-  claim is_clear_without(points, index, a, b, setting)
-    == not blockers.clearance(first).is_below(Ratio.of(setting))
-
-  if not blockers.clearance(first).is_below(Ratio.of(setting)) {
-    prove every at, point in points { at == index or root.shows(Site { index: at, point }, index) }
   }
 }
 
@@ -203,7 +164,7 @@ proof fn changes_are_the_report(
   pairs: [(Size, Size)],
   changes: [Change],
 ) {
-  require records(table, points),
+  require records(table, points, none),
     is_edit(points, index, place),
     points.size <= 1 << 56,
     are_in_order(changes)
@@ -263,10 +224,10 @@ proof fn report_updates_the_record(
   after: [Point],
   removed: Size?,
 ) {
-  require records(earlier, before),
+  require records(earlier, before, none),
     is_report(changes, before, after, removed),
     has_recorded(table, earlier, changes)
-  claim records_by_old_index(table, after, removed)
+  claim records(table, after, removed)
 
   prove every a: Size {
     every b: Size {
@@ -289,7 +250,7 @@ proof fn last_point_can_be_renumbered(
   others: [Site],
 ) {
   require index < points.size - 1, points.size <= 1 << 56
-  require records_by_old_index(table, points.swap_removed(index), index)
+  require records(table, points.swap_removed(index), index)
   require every site: Site {
     root.holds(site)
       == (site.index != index and site.index < points.size and points[site.index] == site.point)

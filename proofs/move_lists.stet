@@ -75,7 +75,7 @@ proof fn differences_are_the_report(
   start: [Point],
   end: [Point],
 ) {
-  require remembers(originals, table, start), records(table, end)
+  require remembers(originals, table, start), records(table, end, none)
   require are_in_order(changes), are_differences(changes, originals, table)
   claim is_report(changes, start, end, none)
 }

@@ -2,21 +2,34 @@
 
 part of neighbors
 
+spec fn is_clear_without(
+  points: [Point],
+  ignored: Size?,
+  a: Point,
+  b: Point,
+  setting: Setting,
+) -> Bool {
+  every at, point in points { at == ignored or not is_inside(a, b, setting, point) }
+}
+
 // A pair is clear at just those settings that its first blocker isn't inside.
 proof fn first_decides(
   root: Cell,
   points: [Point],
+  ignored: Size?,
   a: Point,
   b: Point,
   first: Blocker?,
   setting: Setting,
 ) {
-  require root.holds_exactly(points), blockers.settles(root, a, b, none, first)
-  claim is_clear(points, a, b, setting) == not blockers.clearance(first).is_below(Ratio.of(setting))
+  require root.holds_exactly(points), blockers.settles(root, a, b, ignored, first)
+  claim is_clear_without(points, ignored, a, b, setting)
+    == not blockers.clearance(first).is_below(Ratio.of(setting))
 
-  width = blockers.clearance(first)
-  if not width.is_below(Ratio.of(setting)) {
-    prove every index, point in points { root.holds(Site { index, point }) }
+  if not blockers.clearance(first).is_below(Ratio.of(setting)) {
+    prove every index, point in points {
+      index == ignored or root.shows(Site { index, point }, ignored)
+    }
   }
 }
 
@@ -36,7 +49,7 @@ proof fn last_setting_is_exact(
   claim lasts_until(points, a, b, last)
 
   prove every setting: Setting { is_clear(points, a, b, setting) == reaches(last, setting) } by {
-    first_decides(root, points, a, b, first, setting)
+    first_decides(root, points, none, a, b, first, setting)
   }
 }
 
@@ -77,7 +90,7 @@ proof fn true_links_are_the_record(table: LinkTable, points: [Point], batches: [
   }
 
   require every a, _ in points { has_links_from(points, batches[a / points_per_batch], a) }
-  claim records(table, points)
+  claim records(table, points, none)
 
   prove every a: Size {
     every b: Size {
