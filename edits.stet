@@ -142,7 +142,7 @@ fn Skeleton.changes(self, index: Size, place: Point?) -> List<Change> {
     if place is none { index } else { none },
   )
 
-  var pairs = List<(Size, Size)>()
+  var pairs = List<Pair>()
   if @points.get(index) is some(point) { pairs.append(@pairs_at(index, point)) }
   if place is some(point) { pairs.append(@pairs_at(index, point)) }
 
@@ -161,12 +161,12 @@ fn Skeleton.changes(self, index: Size, place: Point?) -> List<Change> {
 }
 
 // The pairs whose links may depend on the point at an index being at a place, including its own.
-fn Skeleton.pairs_at(self, index: Size, place: Point) -> List<(Size, Size)> {
+fn Skeleton.pairs_at(self, index: Size, place: Point) -> List<Pair> {
   claim every pair in result { pair.0 < pair.1 }
   claim covers_changes(result, @points, index, place)
 
   others = candidates.around(@root, place, ignored: index)
-  own = others.map(other => link_table.pair_of(index, other.index))
+  own = others.map(other => pair_of(index, other.index))
   nearby = affected.pairs(@root, place, ignored: index)
   proof pairs_cover_changes(@root, @points, index, place, others, own + nearby)
   own + nearby

@@ -4,12 +4,10 @@
 // never to panic.
 
 import ./geometry/fractions { Setting }
+import ./index_pair { Pair, pair_of }
 import ./neighbors { Link, has_link, is_in_order }
 
 const block_capacity = 2048
-
-// Two indexes, with the lower first.
-pub type Pair = (Size, Size)
 
 // The links of the pairs from `start` up to the next block's.
 type Block { start: Pair, links: List<Link> }
@@ -19,8 +17,6 @@ type Block { start: Pair, links: List<Link> }
 pub type LinkTable { blocks: List<Block> }
   claim is_valid(@blocks)
   claim every block in @blocks { block.links.size < block_capacity }
-
-pub fn pair_of(a: Size, b: Size) -> Pair { (min(a, b), max(a, b)) }
 
 pub fn LinkTable.new() -> LinkTable {
   claim every a: Size {

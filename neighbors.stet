@@ -7,11 +7,12 @@ must only panic explicitly
 import ./geometry/fractions { Ratio }
 import ./geometry/lens
 import ./geometry/plane
-import ./link_table { LinkTable, Pair }
+import ./index_pair { Pair, pair_of }
+import ./link_table { LinkTable }
 import ./search/affected
 import ./search/blockers { Blocker }
 import ./search/candidates
-import ./search/grid { Cell, Site }
+import ./search/grid { Cell, Site, fits_in_a_list }
 
 part edits, move_lists, reports
 part proofs/edits, proofs/move_lists, proofs/neighbors

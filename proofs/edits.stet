@@ -41,7 +41,7 @@ spec fn lasts_with(
 }
 
 // Whether the pairs include all those that the point makes a difference to by being at a place.
-spec fn covers_changes(pairs: [(Size, Size)], points: [Point], index: Size, place: Point?) -> Bool {
+spec fn covers_changes(pairs: [Pair], points: [Point], index: Size, place: Point?) -> Bool {
   every a: Size {
     every b: Size {
       if a < b and makes_difference(points, index, place, a, b) { pairs.has((a, b)) }
@@ -74,11 +74,11 @@ proof fn pairs_cover_changes(
   index: Size,
   place: Point,
   others: [Site],
-  pairs: [(Size, Size)],
+  pairs: [Pair],
 ) {
   require root.holds_exactly(points), candidates.covers_cell(others, place, root, index)
   require every other in others {
-    root.shows(other, index) and pairs.has((min(index, other.index), max(index, other.index)))
+    root.shows(other, index) and pairs.has(pair_of(index, other.index))
   }
 
   require every a: Site {
@@ -149,7 +149,7 @@ proof fn neighbors_after(
   b: Size,
   setting: Setting,
 ) {
-  require is_edit(points, index, place), a != b, points.size <= 1 << 56
+  require is_edit(points, index, place), a != b, fits_in_a_list(points.size)
 
   spec after = edited(points, index, place)
   claim end_as_neighbors(after, if place is none { index } else { none }, a, b, setting)
@@ -161,12 +161,12 @@ proof fn changes_are_the_report(
   points: [Point],
   index: Size,
   place: Point?,
-  pairs: [(Size, Size)],
+  pairs: [Pair],
   changes: [Change],
 ) {
   require records(table, points, none),
     is_edit(points, index, place),
-    points.size <= 1 << 56,
+    fits_in_a_list(points.size),
     are_in_order(changes)
   require covers_changes(pairs, points, index, points.get(index)),
     covers_changes(pairs, points, index, place)
@@ -249,7 +249,7 @@ proof fn last_point_can_be_renumbered(
   index: Size,
   others: [Site],
 ) {
-  require index < points.size - 1, points.size <= 1 << 56
+  require index < points.size - 1, fits_in_a_list(points.size)
   require records(table, points.swap_removed(index), index)
   require every site: Site {
     root.holds(site)

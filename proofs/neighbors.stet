@@ -83,7 +83,7 @@ proof fn links_join_neighbors(points: [Point], setting: Setting, links: [Link]) 
 }
 
 proof fn true_links_are_the_record(table: LinkTable, points: [Point], batches: [List<Link>]) {
-  require points.size <= Size.max_items()
+  require fits_in_a_list(points.size)
   require has_only_true_links(table, points), batches.size > points.size / points_per_batch
   require every batch in batches {
     every link in batch { table.get(link.a, link.b) is not none }

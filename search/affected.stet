@@ -8,6 +8,7 @@
 import ../geometry/fractions { Ratio, Setting, gabriel, relative_neighborhood }
 import ../geometry/lens { entry_width, is_in_lens }
 import ../geometry/plane { Bounds, Point }
+import ../index_pair { Pair }
 import ./candidates { shades, shades_all }
 import ./grid { Cell, Site }
 
@@ -21,7 +22,7 @@ type Search { origin: Point, ignored: Size, found: List<Site> = [] }
 
 // Returns every pair of indexes, lower first, whose region at some setting has the origin inside it
 // and none of the sites, and maybe some other pairs. The point at `ignored` is taken to be gone.
-pub fn pairs(root: Cell, origin: Point, ignored: Size) -> List<(Size, Size)> {
+pub fn pairs(root: Cell, origin: Point, ignored: Size) -> List<Pair> {
   claim every pair in result { pair.0 < pair.1 }
   claim every a: Site {
     every b: Site {
@@ -31,7 +32,7 @@ pub fn pairs(root: Cell, origin: Point, ignored: Size) -> List<(Size, Size)> {
     }
   }
 
-  var pairs = List<(Size, Size)>()
+  var pairs = List<Pair>()
   found = ends(root, origin, ignored)
   for at, a in found {
     invariant every i in 0..at {

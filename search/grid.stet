@@ -66,8 +66,12 @@ pub spec fn Cell.has_distinct_indexes(self) -> Bool {
   }
 }
 
+// Every list in a running program does, but a proof's lists may be of any size. A lemma needs this
+// to use an index as a Size, or to pass a list to ordinary code.
+pub spec fn fits_in_a_list(count: Int) -> Bool { count <= Size.max_items() }
+
 pub spec fn Cell.holds_exactly(self, points: [Point]) -> Bool {
-  points.size <= 1 << 56 and every site: Site {
+  fits_in_a_list(points.size) and every site: Site {
     @holds(site) == (site.index < points.size and points[site.index] == site.point)
   }
 }
@@ -302,7 +306,7 @@ proof fn nests_within_level(cell: Cell, level: Level) {
 }
 
 proof fn level_rises_with_bounds(sites: [Site], outer: Bounds) {
-  require 0 < sites.size <= Size.max_items(), every site in sites { outer.has(site.point) }
+  require sites.size > 0, fits_in_a_list(sites.size), every site in sites { outer.has(site.point) }
   claim level_of(bounds_of(sites)) <= level_of(outer)
 
   inner = bounds_of(sites)
@@ -311,7 +315,7 @@ proof fn level_rises_with_bounds(sites: [Site], outer: Bounds) {
 }
 
 proof fn quarter_has_lower_level(outer: Bounds, quarter: Int, sites: [Site]) {
-  require level_of(outer) > 0, 0 < sites.size <= Size.max_items()
+  require level_of(outer) > 0, sites.size > 0, fits_in_a_list(sites.size)
   require every site in sites {
     outer.has(site.point) and quarter_of(level_of(outer), site.point) == quarter
   }
