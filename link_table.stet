@@ -7,6 +7,8 @@ import ./geometry/fractions { Setting }
 import ./index_pair { Pair, pair_of }
 import ./neighbors { Link, has_link, is_in_order }
 
+part proofs/link_table
+
 const block_capacity = 2048
 
 // The links of the pairs from `start` up to the next block's.
@@ -181,27 +183,5 @@ spec fn are_in_order(blocks: [Block]) -> Bool {
       blocks[i].start < blocks[j].start
         and every link in blocks[i].links { (link.a, link.b) < blocks[j].start }
     }
-  }
-}
-
-spec fn is_updated(blocks: [Block], earlier: [Block], pair: Pair, last: Setting?) -> Bool {
-  every link: Link {
-    holds(blocks, link)
-      == if (link.a, link.b) == pair { last == link.last_setting } else { holds(earlier, link) }
-  }
-}
-
-proof fn same_links_give_same_answer(
-  table: LinkTable,
-  earlier: LinkTable,
-  pair: Pair,
-  last: Setting?,
-  other: Pair,
-) {
-  require is_updated(table.blocks, earlier.blocks, pair, last)
-  claim table.look_up(other) == if other == pair { last } else { earlier.look_up(other) }
-
-  if other == pair and last is some(last_setting) {
-    prove holds(table.blocks, Link { a: pair.0, b: pair.1, last_setting })
   }
 }

@@ -4,14 +4,15 @@
 // `links` could run out of memory. A lemma about it has to say `returns`, or importers can't assume
 // it.
 
-import ./geometry/fractions { Ratio }
+import ./geometry/fractions { Ratio, lowest_terms_are_unique }
 import ./geometry/lens
-import ./geometry/lowest_terms { lowest_terms_are_unique }
 import ./neighbors {
   Change, Link, Move, Point, Setting, Skeleton, are_neighbors, end_as_neighbors, gabriel, has_link,
   is_clear, is_first_to_enter, is_graph, is_inside, is_report, is_rising, is_true_change,
   is_true_link, lasts_until, moved, reaches, relative_neighborhood,
 }
+
+part proofs/proved
 
 // The first four laws tie `is_inside` to the usual definitions, with none of the code's
 // arithmetic.
@@ -89,12 +90,6 @@ pub fn blocker_is_always_the_same(
   spec points = skeleton.points
   proof only_one_enters_first(points, points[a], points[b], one.blocker, other.blocker)
   one.blocker == other.blocker
-}
-
-proof fn only_one_enters_first(points: [Point], a: Point, b: Point, one: Size, other: Size) {
-  require is_first_to_enter(points, a, b, one)
-  claim if is_first_to_enter(points, a, b, other) { one == other }
-  claim if is_first_to_enter(points, b, a, other) { one == other }
 }
 
 pub proof fn widening_only_removes_links(skeleton: Skeleton, narrow: Setting, wide: Setting) {
@@ -270,73 +265,6 @@ pub proof fn only_one_report(
   }
 
   same_members_sorted(one, other, (x, y) => (x.a, x.b) < (y.a, y.b))
-}
-
-proof fn change_is_listed(
-  changes: [Change],
-  change: Change,
-  before: [Point],
-  after: [Point],
-  removed: Size?,
-) {
-  require is_report(changes, before, after, removed)
-  require change.a < change.b, is_true_change(change, before, after, removed)
-  claim changes.has(change)
-
-  reported_pair_really_changed(change, before, after, removed)
-  prove every other in changes {
-    if other.a == change.a and other.b == change.b { other == change }
-  } by {
-    same_reach_is_same_setting(change.before, other.before)
-    same_reach_is_same_setting(change.after, other.after)
-  }
-}
-
-proof fn link_is_listed(points: [Point], setting: Setting, links: [Link], link: Link) {
-  require is_graph(points, setting, links), every other in links { is_true_link(points, other) }
-  require is_true_link(points, link), is_clear(points, points[link.a], points[link.b], setting)
-  claim links.has(link)
-
-  prove every other in links {
-    if other.a == link.a and other.b == link.b { other == link }
-  } by {
-    only_one_last_setting(
-      points,
-      points[link.a],
-      points[link.b],
-      link.last_setting,
-      other.last_setting,
-    )
-  }
-}
-
-proof fn rising_lists_agree(one: [Size], other: [Size]) {
-  require is_rising(one), is_rising(other), every index: Size { one.has(index) == other.has(index) }
-  claim one == other
-
-  same_members_sorted(one, other, (x, y) => x < y)
-}
-
-proof fn only_one_last_setting(
-  points: [Point],
-  a: Point,
-  b: Point,
-  one: Setting?,
-  other: Setting?,
-) {
-  require lasts_until(points, a, b, one), lasts_until(points, a, b, other)
-  claim one == other
-
-  same_reach_is_same_setting(one, other)
-}
-
-proof fn same_reach_is_same_setting(one: Setting?, other: Setting?) {
-  claim one == other or any setting: Setting { reaches(one, setting) != reaches(other, setting) }
-
-  prove if one is some(last) { reaches(one, last) }
-  prove if other is some(last) { reaches(other, last) }
-
-  if one is some(x) and other is some(y) { settings_compare_by_value(x, y) }
 }
 
 pub proof fn settings_compare_by_value(one: Setting, other: Setting) {

@@ -1,6 +1,6 @@
 // Exact fractions that say how wide a link's empty region is.
 
-import ./lowest_terms { are_coprime, dividing_by_gcd_gives_lowest_terms }
+part proofs/fractions
 
 pub type Positive = Int where it > 0
 
@@ -79,3 +79,9 @@ pub fn Setting.is_wider_than(self, other: Setting) -> Bool {
 
 // The setting as a float, for display. Two settings that differ may give the same float.
 pub fn Setting.approximate(self) -> F64 { F64(@numerator) / F64(@denominator) }
+
+spec fn are_coprime(a: Int, b: Int) -> Bool {
+  every factor: Int {
+    if factor > 1 { not (a % factor == 0 and b % factor == 0) }
+  }
+}

@@ -6,6 +6,8 @@ import ../geometry/lens { Lens, entry_width, enters_before, is_in_lens }
 import ../geometry/plane { Point }
 import ./grid { Cell, Site }
 
+part proofs/blockers
+
 // A point that blocks a link at every width above `entry`.
 pub data Blocker { site: Site, entry: Ratio }
 
@@ -131,14 +133,4 @@ pub spec fn beats(a: Point, b: Point, site: Site, answer: Blocker?) -> Bool {
   } else {
     entry.is_below(clearance(answer))
   }
-}
-
-// What it means for a site not to beat a blocker, in terms of the lens alone.
-pub proof fn unbeaten_enters_first(a: Point, b: Point, blocker: Blocker, site: Site) {
-  require blocker.blocks(a, b), not beats(a, b, site, blocker)
-  claim not enters_before(a, b, site.point, blocker.site.point)
-  claim if site.index < blocker.site.index { enters_before(a, b, blocker.site.point, site.point) }
-
-  entry = entry_width(a, b, site.point) else Ratio.of(relative_neighborhood)
-  prove not is_in_lens(a, b, entry, site.point)
 }

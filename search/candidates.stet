@@ -9,6 +9,8 @@ import ../geometry/lens { is_in_lens }
 import ../geometry/plane { Bounds, Point }
 import ./grid { Cell, Site, has_no_repeats }
 
+part proofs/candidates
+
 // The screens are the points whose shade is used. Any point will do as one.
 type Search { origin: Point, ignored: Size?, found: List<Site> = [], screens: List<Point> = [] }
   claim every screen in @screens { @found.any(site => site.point == screen) }
@@ -101,9 +103,4 @@ spec fn Search.follows(self, earlier: Search, cell: Cell) -> Bool {
 
 spec fn Search.has_none_from(self, cell: Cell) -> Bool {
   every site in @found { not cell.holds(site) }
-}
-
-// This is why the search may skip whatever is in the shade.
-pub proof fn shade_means_blocked(screen: Point, origin: Point, point: Point) {
-  claim shades(screen, origin, point) == is_in_lens(origin, point, Ratio.of(gabriel), screen)
 }

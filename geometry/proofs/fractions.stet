@@ -1,14 +1,8 @@
 // Lemmas about fractions in lowest terms.
 
-import ./fractions { Positive }
+part of fractions
 
-pub spec fn are_coprime(a: Int, b: Int) -> Bool {
-  every factor: Int {
-    if factor > 1 { not (a % factor == 0 and b % factor == 0) }
-  }
-}
-
-pub proof fn dividing_by_gcd_gives_lowest_terms(numerator: Positive, denominator: Positive) {
+proof fn dividing_by_gcd_gives_lowest_terms(numerator: Positive, denominator: Positive) {
   spec divisor = numerator.gcd(denominator)
   claim are_coprime(numerator / divisor, denominator / divisor)
 

@@ -1,0 +1,7 @@
+// The lemma that says why the search for candidates may skip what it does.
+
+part of candidates
+
+pub proof fn shade_means_blocked(screen: Point, origin: Point, point: Point) {
+  claim shades(screen, origin, point) == is_in_lens(origin, point, Ratio.of(gabriel), screen)
+}
