@@ -76,7 +76,7 @@ proof fn pairs_cover_changes(
   others: [Site],
   pairs: [Pair],
 ) {
-  require root.holds_exactly(points), candidates.covers_cell(others, place, root, index)
+  require root.holds_exactly(points), candidates.are_all_found_or_shaded(others, place, root, index)
   require every other in others {
     root.shows(other, index) and pairs.has(pair_of(index, other.index))
   }
@@ -126,7 +126,7 @@ proof fn clear_site_is_candidate(
   b: Size,
   setting: Setting,
 ) {
-  require root.holds_exactly(points), candidates.covers_cell(others, place, root, index)
+  require root.holds_exactly(points), candidates.are_all_found_or_shaded(others, place, root, index)
   require every other in others { root.shows(other, index) }
   require b < points.size, b != index, is_clear_without(points, index, place, points[b], setting)
   claim others.has(Site { index: b, point: points[b] })
@@ -257,7 +257,7 @@ proof fn last_point_can_be_renumbered(
   }
 
   require grid.has_no_repeats(others), every other in others { root.holds(other) }
-  require candidates.covers_cell(others, points[points.size - 1], root, none)
+  require candidates.are_all_found_or_shaded(others, points[points.size - 1], root, none)
   claim can_renumber(table, others, points.size - 1, index)
 
   last = points.size - 1

@@ -109,7 +109,7 @@ proof fn true_links_are_the_record(table: LinkTable, points: [Point], batches: [
 proof fn neighbors_are_candidates(root: Cell, points: [Point], site: Site, found: [Site]) {
   require root.holds_exactly(points), root.holds(site)
   require every other in found { root.holds(other) }
-  require candidates.covers_cell(found, site.point, root, none)
+  require candidates.are_all_found_or_shaded(found, site.point, root, none)
   claim every b: Size {
     every setting: Setting {
       if are_neighbors(points, site.index, b, setting) {

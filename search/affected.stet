@@ -2,8 +2,9 @@
 //
 // Take a region that has the origin inside it, and the circle whose diameter runs from the origin
 // to one of the region's ends. The half of that circle on the other end's side is in the region
-// too. So if there are points in both halves, the pair is blocked with or without the origin. The
-// search works outward, and skips each cell where that's so of every site.
+// too. A point in either half is said to flank that end, on the left or on the right. If an end is
+// flanked on both sides, its pairs are blocked with or without the origin. The search works
+// outward, and skips each cell where that's so of every site.
 
 import ../geometry/fractions { Ratio, Setting, gabriel, relative_neighborhood }
 import ../geometry/lens { entry_width, is_in_lens }
@@ -14,7 +15,7 @@ import ./grid { Cell, Site }
 
 part proofs/affected
 
-const screen_count = 32
+const sample_size = 32
 
 type Side = left | right
 
@@ -89,13 +90,13 @@ fn ends(root: Cell, origin: Point, ignored: Size) -> List<Site> {
 }
 
 fn Search.visit(edit self, cell: Cell) {
-  claim @follows(old self, cell) and @covers_cell(cell)
+  claim @follows(old self, cell) and @are_all_found_or_flanked(cell)
 
   if @rules_out(cell.bounds) { return }
   nearest_first = cell.sites.sorted_by(site => @origin.squared_distance(site.point))
   for at, site in nearest_first {
     invariant every i in 0..at {
-      nearest_first[i].index == @ignored or covers(@found, @origin, nearest_first[i])
+      nearest_first[i].index == @ignored or is_found_or_flanked(@found, @origin, nearest_first[i])
     }
 
     if site.index != @ignored and not @rules_out(Bounds { low: site.point, high: site.point }) {
@@ -106,7 +107,8 @@ fn Search.visit(edit self, cell: Cell) {
   nearest = cell.nearest_part(@origin) else return
   @visit(cell.parts[nearest])
   for at, part in cell.parts {
-    invariant @covers_cell(cell.parts[nearest]) and every i in 0..at { @covers_cell(cell.parts[i]) }
+    invariant @are_all_found_or_flanked(cell.parts[nearest])
+      and every i in 0..at { @are_all_found_or_flanked(cell.parts[i]) }
 
     if at != nearest { @visit(part) }
   }
@@ -114,44 +116,46 @@ fn Search.visit(edit self, cell: Cell) {
 
 fn Search.rules_out(self, bounds: Bounds) -> Bool {
   claim every site: Site {
-    if result and bounds.has(site.point) { covers(@found, @origin, site) }
+    if result and bounds.has(site.point) { is_found_or_flanked(@found, @origin, site) }
   }
 
-  @has_screen(bounds, :left) and @has_screen(bounds, :right)
+  @has_flanker(bounds, :left) and @has_flanker(bounds, :right)
 }
 
 // Beside a row or a curve nearly every site is found, so trying them all would take quadratic time.
 // This tries the newest, which tend to be near the bounds, and an even sample, which covers every
-// direction. Fewer screens can only mean more pairs, and never a lost one.
-fn Search.has_screen(self, bounds: Bounds, side: Side) -> Bool {
+// direction. Trying fewer can only mean more pairs, and never a lost one.
+fn Search.has_flanker(self, bounds: Bounds, side: Side) -> Bool {
   claim every point: Point {
-    if result and bounds.has(point) { is_screened(@found, @origin, point, side) }
+    if result and bounds.has(point) { is_flanked(@found, @origin, point, side) }
   }
 
-  stride = @found.size / screen_count + 1
+  stride = @found.size / sample_size + 1
   for at in 0..@found.size by stride {
-    if screens_all(@found[at].point, @origin, bounds, side) { return true }
+    if flanks_all(@found[at].point, @origin, bounds, side) { return true }
   }
 
   stride > 1
-    and @found.last_items(screen_count).any(site => screens_all(site.point, @origin, bounds, side))
+    and @found.last_items(sample_size).any(site => flanks_all(site.point, @origin, bounds, side))
 }
 
-// Whether the screen is in one half of the circle from the origin to any point within the bounds.
-// A screen at the origin itself counts, since it's in every region that the origin is in.
-fn screens_all(screen: Point, origin: Point, bounds: Bounds, side: Side) -> Bool {
+// Whether the flanker is in one half of the circle from the origin to any point within the bounds.
+// A flanker at the origin itself counts, since it's in every region that the origin is in.
+fn flanks_all(flanker: Point, origin: Point, bounds: Bounds, side: Side) -> Bool {
   claim every point: Point {
-    if result and bounds.has(point) { screens(screen, origin, point, side) }
+    if result and bounds.has(point) { flanks(flanker, origin, point, side) }
   }
 
-  if screen == origin { return true }
+  if flanker == origin { return true }
 
-  // As with the shade, it's enough to test the corner that's nearest to failing.
+  // It's enough to test the corner that's nearest to failing.
   is_left = side is :left
-  x = if (screen.y > origin.y) == is_left { bounds.low.x } else { bounds.high.x }
-  y = if (screen.x > origin.x) == is_left { bounds.high.y } else { bounds.low.y }
-  turn = origin.cross(Point { x, y }, screen)
-  (if is_left { turn >= 0 } else { turn <= 0 }) and shades_all(screen, origin, bounds)
+  x = if (flanker.y > origin.y) == is_left { bounds.low.x } else { bounds.high.x }
+  y = if (flanker.x > origin.x) == is_left { bounds.high.y } else { bounds.low.y }
+  turn = origin.cross(Point { x, y }, flanker)
+
+  // The shade test says whether the flanker is in the circle, and the turn says in which half.
+  (if is_left { turn >= 0 } else { turn <= 0 }) and shades_all(flanker, origin, bounds)
 }
 
 // Whether there's a setting at which the origin is all that blocks two of the sites.
@@ -175,27 +179,27 @@ pub spec fn only_blocks(
   }
 }
 
-spec fn screens(screen: Point, origin: Point, point: Point, side: Side) -> Bool {
+spec fn flanks(flanker: Point, origin: Point, point: Point, side: Side) -> Bool {
   opaque
-  turn = origin.cross(point, screen)
-  screen == origin
-    or (shades(screen, origin, point) and if side is :left { turn >= 0 } else { turn <= 0 })
+  turn = origin.cross(point, flanker)
+  flanker == origin
+    or (shades(flanker, origin, point) and if side is :left { turn >= 0 } else { turn <= 0 })
 }
 
-spec fn is_screened(found: [Site], origin: Point, point: Point, side: Side) -> Bool {
-  any other in found { screens(other.point, origin, point, side) }
+spec fn is_flanked(found: [Site], origin: Point, point: Point, side: Side) -> Bool {
+  any other in found { flanks(other.point, origin, point, side) }
 }
 
-// Whether a site was found, or is screened on both sides by some that were.
-spec fn covers(found: [Site], origin: Point, site: Site) -> Bool {
+// Whether a site was found, or is flanked on both sides by some that were.
+spec fn is_found_or_flanked(found: [Site], origin: Point, site: Site) -> Bool {
   found.has(site)
-    or (is_screened(found, origin, site.point, :left)
-      and is_screened(found, origin, site.point, :right))
+    or (is_flanked(found, origin, site.point, :left)
+      and is_flanked(found, origin, site.point, :right))
 }
 
-spec fn Search.covers_cell(self, cell: Cell) -> Bool {
+spec fn Search.are_all_found_or_flanked(self, cell: Cell) -> Bool {
   every site: Site {
-    if cell.shows(site, @ignored) { covers(@found, @origin, site) }
+    if cell.shows(site, @ignored) { is_found_or_flanked(@found, @origin, site) }
   }
 }
 

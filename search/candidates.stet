@@ -11,15 +11,15 @@ import ./grid { Cell, Site, has_no_repeats }
 
 part proofs/candidates
 
-// The screens are the points whose shade is used. Any point will do as one.
-type Search { origin: Point, ignored: Size?, found: List<Site> = [], screens: List<Point> = [] }
-  claim every screen in @screens { @found.any(site => site.point == screen) }
+// The casters are the points that cast the shade which the search uses. Any point will do as one.
+type Search { origin: Point, ignored: Size?, found: List<Site> = [], casters: List<Point> = [] }
+  claim every caster in @casters { @found.any(site => site.point == caster) }
 
 // Returns every site that's linked to the origin at some setting, and maybe some that aren't. The
 // point at index `ignored` is taken to be gone.
 pub fn around(root: Cell, origin: Point, ignored: Size? = none) -> List<Site> {
   claim every site in result { root.shows(site, ignored) }
-  claim covers_cell(result, origin, root, ignored)
+  claim are_all_found_or_shaded(result, origin, root, ignored)
   claim has_no_repeats(result)
 
   var search = Search { origin, ignored }
@@ -29,15 +29,15 @@ pub fn around(root: Cell, origin: Point, ignored: Size? = none) -> List<Site> {
 
 fn Search.visit(edit self, cell: Cell) {
   proved require has_no_repeats(@found), @has_none_from(cell)
-  claim @follows(old self, cell) and covers_cell(@found, @origin, cell, @ignored)
+  claim @follows(old self, cell) and are_all_found_or_shaded(@found, @origin, cell, @ignored)
   claim has_no_repeats(@found)
 
-  if @screens.any(screen => shades_all(screen, @origin, cell.bounds)) { return }
+  if @casters.any(caster => shades_all(caster, @origin, cell.bounds)) { return }
   nearest_first = cell.sites.sorted_by(site => @origin.squared_distance(site.point))
   for at, site in nearest_first {
     invariant every i in at..nearest_first.size { not @found.has(nearest_first[i]) }
     invariant every i in 0..at {
-      nearest_first[i].index == @ignored or covers(@found, @origin, nearest_first[i])
+      nearest_first[i].index == @ignored or is_found_or_shaded(@found, @origin, nearest_first[i])
     }
 
     if site.index != @ignored { @consider(site) }
@@ -53,43 +53,50 @@ fn Search.visit(edit self, cell: Cell) {
 }
 
 fn Search.consider(edit self, site: Site) {
-  claim @origin == old @origin and @ignored == old @ignored and covers(@found, @origin, site)
+  claim @origin == old @origin
+    and @ignored == old @ignored
+    and is_found_or_shaded(@found, @origin, site)
   claim @found == old @found or @found == old @found + [site]
 
-  // The newest screens tend to be near this site, and so are the likeliest to shade it.
-  if @screens.find_last_where(screen => shades(screen, @origin, site.point)) is not none { return }
+  // The newest casters tend to be near this site, and so are the likeliest to shade it.
+  if @casters.find_last_where(caster => shades(caster, @origin, site.point)) is not none { return }
   @found.push(site)
-  if @screens.size < screen_limit(@found.size) and site.point != @origin {
-    @screens.push_unique(site.point)
+  if @casters.size < caster_limit(@found.size) and site.point != @origin {
+    @casters.push_unique(site.point)
   }
 }
 
-// If every candidate became a screen, a point with very many links would test each against all the
-// others. But the limit has to keep growing, or screens that all lay to one side would leave the
-// other side unshaded for good. Fewer screens can only mean more candidates, and never a lost link.
-fn screen_limit(candidates: Size) -> Int { 32 * candidates.isqrt() }
+// If every candidate became a caster, a point with very many links would test each against all the
+// others. But the limit has to keep growing, or casters that all lay to one side would leave the
+// other side unshaded for good. Fewer casters can only mean more candidates, and never a lost link.
+fn caster_limit(candidates: Size) -> Int { 32 * candidates.isqrt() }
 
-pub fn shades(screen: Point, origin: Point, point: Point) -> Bool { screen.dot(origin, point) < 0 }
+pub fn shades(caster: Point, origin: Point, point: Point) -> Bool { caster.dot(origin, point) < 0 }
 
 // The shade is a half-plane, so it's enough to test the corner that's least deep in it.
-pub fn shades_all(screen: Point, origin: Point, bounds: Bounds) -> Bool {
+pub fn shades_all(caster: Point, origin: Point, bounds: Bounds) -> Bool {
   claim every point: Point {
-    if result and bounds.has(point) { shades(screen, origin, point) }
+    if result and bounds.has(point) { shades(caster, origin, point) }
   }
 
-  x = if origin.x > screen.x { bounds.high.x } else { bounds.low.x }
-  y = if origin.y > screen.y { bounds.high.y } else { bounds.low.y }
-  shades(screen, origin, Point { x, y })
+  x = if origin.x > caster.x { bounds.high.x } else { bounds.low.x }
+  y = if origin.y > caster.y { bounds.high.y } else { bounds.low.y }
+  shades(caster, origin, Point { x, y })
 }
 
 // Whether a site was found, or is in the shade of one that was.
-pub spec fn covers(found: [Site], origin: Point, site: Site) -> Bool {
+pub spec fn is_found_or_shaded(found: [Site], origin: Point, site: Site) -> Bool {
   any other in found { other == site or shades(other.point, origin, site.point) }
 }
 
-pub spec fn covers_cell(found: [Site], origin: Point, cell: Cell, ignored: Size?) -> Bool {
+pub spec fn are_all_found_or_shaded(
+  found: [Site],
+  origin: Point,
+  cell: Cell,
+  ignored: Size?,
+) -> Bool {
   every site: Site {
-    if cell.shows(site, ignored) { covers(found, origin, site) }
+    if cell.shows(site, ignored) { is_found_or_shaded(found, origin, site) }
   }
 }
 

@@ -1,11 +1,12 @@
-// Lemmas that say why the search for affected pairs may skip what it does.
+// Lemmas that say why the search for affected pairs may skip what it does. One end of a pair is
+// found because it isn't flanked. The other is among that end's candidates because it isn't shaded.
 
 part of affected
 
 proof fn end_is_found(root: Cell, origin: Point, ignored: Size, a: Site, b: Site, found: [Site]) {
   require every site in found { root.shows(site, ignored) }
   require every site: Site {
-    if root.shows(site, ignored) { covers(found, origin, site) }
+    if root.shows(site, ignored) { is_found_or_flanked(found, origin, site) }
   }
 
   claim if is_affected(root, origin, ignored, a, b) { found.has(a) }
@@ -13,11 +14,11 @@ proof fn end_is_found(root: Cell, origin: Point, ignored: Size, a: Site, b: Site
   side: Side = if origin.cross(a.point, b.point) >= 0 { :left } else { :right }
   prove every setting: Setting {
     if only_blocks(root, origin, ignored, a.point, b.point, setting) {
-      not is_screened(found, origin, a.point, side)
+      not is_flanked(found, origin, a.point, side)
     }
   } by {
-    prove every site in found { not screens(site.point, origin, a.point, side) } by {
-      screen_is_in_lens(origin, a.point, b.point, Ratio.of(setting), site.point, side)
+    prove every site in found { not flanks(site.point, origin, a.point, side) } by {
+      flanker_is_in_lens(origin, a.point, b.point, Ratio.of(setting), site.point, side)
     }
   }
 }
@@ -31,7 +32,7 @@ proof fn other_end_is_candidate(
   others: [Site],
 ) {
   require every site in others { root.shows(site, ignored) }
-  require candidates.covers_cell(others, a.point, root, ignored)
+  require candidates.are_all_found_or_shaded(others, a.point, root, ignored)
   claim if is_affected(root, origin, ignored, a, b) {
     others.has(b) and can_block(origin, a.point, b.point)
   }
@@ -39,29 +40,29 @@ proof fn other_end_is_candidate(
   prove every setting: Setting {
     if only_blocks(root, origin, ignored, a.point, b.point, setting) {
       can_block(origin, a.point, b.point)
-        and every site in others { not shades(site.point, a.point, b.point) }
+        and every site in others { not candidates.shades(site.point, a.point, b.point) }
     }
   } by {
     lens.wider_lens_has_more(a.point, b.point, Ratio.of(gabriel), Ratio.of(setting))
-    prove every site in others { not shades(site.point, a.point, b.point) } by {
+    prove every site in others { not candidates.shades(site.point, a.point, b.point) } by {
       candidates.shade_means_blocked(site.point, a.point, b.point)
     }
   }
 }
 
-proof fn screen_is_in_lens(
+proof fn flanker_is_in_lens(
   origin: Point,
   a: Point,
   b: Point,
   width: Ratio,
-  screen: Point,
+  flanker: Point,
   side: Side,
 ) {
   require width.denominator <= width.numerator <= 2 * width.denominator
   require is_in_lens(a, b, width, origin), (side is :left) == (origin.cross(a, b) >= 0)
-  claim if screens(screen, origin, a, side) { is_in_lens(a, b, width, screen) }
+  claim if flanks(flanker, origin, a, side) { is_in_lens(a, b, width, flanker) }
 
-  if screens(screen, origin, a, side) and screen != origin {
-    lens.lens_has_half_circle(a, b, width, origin, screen)
+  if flanks(flanker, origin, a, side) and flanker != origin {
+    lens.lens_has_half_circle(a, b, width, origin, flanker)
   }
 }

@@ -2,6 +2,6 @@
 
 part of candidates
 
-pub proof fn shade_means_blocked(screen: Point, origin: Point, point: Point) {
-  claim shades(screen, origin, point) == is_in_lens(origin, point, Ratio.of(gabriel), screen)
+pub proof fn shade_means_blocked(caster: Point, origin: Point, point: Point) {
+  claim shades(caster, origin, point) == is_in_lens(origin, point, Ratio.of(gabriel), caster)
 }
