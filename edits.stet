@@ -17,8 +17,8 @@ pub fn Skeleton.add(edit self, point: Point) -> ignorable Addition {
 
   addition = @try_add(point)
   spec before = self
-  record(edit @table, addition.changes)
-  proof report_updates_the_record(
+  apply_changes(edit @table, addition.changes)
+  proof report_keeps_table_true(
     before.table,
     @table,
     addition.changes,
@@ -44,8 +44,8 @@ pub fn Skeleton.move(edit self, index: Int, point: Point) -> ignorable List<Chan
   site = @site(index)
   changes = @try_move(index, point)
   spec before = self
-  record(edit @table, changes)
-  proof report_updates_the_record(
+  apply_changes(edit @table, changes)
+  proof report_keeps_table_true(
     before.table,
     @table,
     changes,
@@ -71,8 +71,8 @@ pub fn Skeleton.remove(edit self, index: Int) -> ignorable Removal fails NoSuchP
   removal = @try_remove(index)
   spec before = self
   spec after = @points.swap_removed(index)
-  record(edit @table, removal.changes)
-  proof report_updates_the_record(before.table, @table, removal.changes, @points, after, index)
+  apply_changes(edit @table, removal.changes)
+  proof report_keeps_table_true(before.table, @table, removal.changes, @points, after, index)
   @root = @root.excluding(site)
   if removal.renumbered is some(last) {
     point = @points[last]
@@ -93,7 +93,7 @@ pub fn Skeleton.try_add(self, point: Point) -> Addition {
   claim result.index == @points.size
   claim is_report(result.changes, @points, @points + [point], none)
 
-  Addition { index: @points.size, changes: @changes(@points.size, point) }
+  Addition { index: @points.size, changes: @report_on(@points.size, point) }
 }
 
 // What `move` would report.
@@ -106,7 +106,7 @@ pub fn Skeleton.try_move(self, index: Int, point: Point) -> List<Change> fails N
     is_report(result, @points, @points.with_item_at(index, point), none)
   }
 
-  @changes(@site(index).index, point)
+  @report_on(@site(index).index, point)
 }
 
 // What `remove` would report.
@@ -127,13 +127,13 @@ pub fn Skeleton.try_remove(self, index: Int) -> Removal fails NoSuchPoint {
     }
   }
 
-  changes = @changes(@site(index).index, none)
+  changes = @report_on(@site(index).index, none)
   last = @points.size - 1
   Removal { renumbered: if index < last { last } else { none }, changes }
 }
 
 // What would change if the point at an index, which may be the next one, were at a place or gone.
-fn Skeleton.changes(self, index: Size, place: Point?) -> List<Change> {
+fn Skeleton.report_on(self, index: Size, place: Point?) -> List<Change> {
   proved require is_edit(@points, index, place)
   claim is_report(
     result,
@@ -195,9 +195,9 @@ fn Skeleton.last_setting_after(self, index: Size, place: Point?, a: Size, b: Siz
   last_setting(first)
 }
 
-fn record(edit table: LinkTable, changes: [Change]) {
-  proved require are_in_order(changes)
-  claim has_recorded(table, old table, changes)
+fn apply_changes(edit table: LinkTable, changes: [Change]) {
+  proved require are_changes_in_order(changes)
+  claim has_applied(table, old table, changes)
 
   for change in changes { table.set(change.a, change.b, change.after) }
 }

@@ -5,7 +5,7 @@
 
 import ./geometry/fractions { Setting }
 import ./index_pair { Pair, pair_of }
-import ./neighbors { Link, has_link, is_in_order }
+import ./neighbors { Link, has_link, are_links_in_order }
 
 part proofs/link_table
 
@@ -13,7 +13,7 @@ const block_capacity = 2048
 
 // The links of the pairs from `start` up to the next block's.
 type Block { start: Pair, links: List<Link> }
-  claim is_in_order(@links)
+  claim are_links_in_order(@links)
   claim every link in @links { link.a <= link.b and @start <= (link.a, link.b) }
 
 pub type LinkTable { blocks: List<Block> }
@@ -48,7 +48,7 @@ pub fn LinkTable.set(edit self, a: Size, b: Size, last: Setting?) {
 
 // The links that are there at a setting, in order.
 pub fn LinkTable.links(self, setting: Setting) -> List<Link> {
-  claim is_in_order(result)
+  claim are_links_in_order(result)
   claim every link in result {
     link.a <= link.b
       and @get(link.a, link.b) == link.last_setting
@@ -174,10 +174,10 @@ spec fn holds(blocks: [Block], link: Link) -> Bool {
 }
 
 spec fn is_valid(blocks: [Block]) -> Bool {
-  blocks.size > 0 and blocks[0].start == (0, 0) and are_in_order(blocks)
+  blocks.size > 0 and blocks[0].start == (0, 0) and are_blocks_in_order(blocks)
 }
 
-spec fn are_in_order(blocks: [Block]) -> Bool {
+spec fn are_blocks_in_order(blocks: [Block]) -> Bool {
   every j in 0..blocks.size {
     every i in 0..j {
       blocks[i].start < blocks[j].start

@@ -67,7 +67,7 @@ NoSuchPoint is Shown {
 // The graphs of some points at every setting. A point is named by its index in `points`.
 pub type Skeleton { pub readonly points: List<Point>, root: Cell, table: LinkTable }
   claim @root.holds_exactly(@points)
-  claim records(@table, @points, none)
+  claim is_true_table(@table, @points, none)
 
 // Finds every link, and the last setting that has it.
 pub fn Skeleton.new(points: [Point]) -> Skeleton {
@@ -106,7 +106,7 @@ pub fn Skeleton.new(points: [Point]) -> Skeleton {
     store(edit table, proof_only(points), batch)
   }
 
-  proof true_links_are_the_record(table, points, found)
+  proof true_links_make_true_table(table, points, found)
   Skeleton { points, root, table }
 }
 
@@ -116,7 +116,7 @@ pub fn Skeleton.links(self, setting: Setting) -> List<Link> {
   claim never panics
   claim every link in result { is_true_link(@points, link) }
   claim is_graph(@points, setting, result)
-  claim is_in_order(result)
+  claim are_links_in_order(result)
 
   @table.links(setting)
 }
@@ -322,7 +322,7 @@ pub spec fn is_graph(points: [Point], setting: Setting, links: [Link]) -> Bool {
 }
 
 // Whether the links are in strict order of a and then b, so that no pair is listed twice.
-pub spec fn is_in_order(links: [Link]) -> Bool {
+pub spec fn are_links_in_order(links: [Link]) -> Bool {
   every j in 0..links.size {
     every i in 0..j {
       links[i].a < links[j].a or (links[i].a == links[j].a and links[i].b < links[j].b)
@@ -353,7 +353,7 @@ spec fn has_links_from(points: [Point], links: [Link], a: Size) -> Bool {
 
 // Whether the table has the right last setting for every pair of the points, and no other links. If
 // a point has just been removed, the table still names the others by their indexes from before.
-spec fn records(table: LinkTable, points: [Point], removed: Size?) -> Bool {
+spec fn is_true_table(table: LinkTable, points: [Point], removed: Size?) -> Bool {
   every a: Size {
     every b: Size {
       every setting: Setting {

@@ -13,7 +13,7 @@ fn changes_among(
   after: pure fn(Size, Size) -> Setting?,
 ) -> List<Change> {
   proved require every pair in pairs { pair.0 < pair.1 }
-  claim are_in_order(result)
+  claim are_changes_in_order(result)
   claim every change in result {
     (old pairs).has((change.a, change.b))
       and change.before != change.after
@@ -30,7 +30,7 @@ fn changes_among(
 
   var changes = List<Change>()
   for at, (a, b) in pairs {
-    invariant are_in_order(changes)
+    invariant are_changes_in_order(changes)
     invariant every change in changes {
       (any i in 0..at { pairs[i] == (change.a, change.b) })
         and change.before != change.after
@@ -55,7 +55,7 @@ fn changes_among(
 // in order. `removed` is the index that the last point took over, if one was removed.
 pub spec fn is_report(changes: [Change], before: [Point], after: [Point], removed: Size?) -> Bool {
   opaque
-  are_in_order(changes)
+  are_changes_in_order(changes)
     and (every change in changes { is_true_change(change, before, after, removed) })
     and every a: Size {
       every b: Size {
@@ -105,7 +105,7 @@ spec fn lists(changes: [Change], a: Size, b: Size) -> Bool {
   any change in changes { change.a == a and change.b == b }
 }
 
-spec fn are_in_order(changes: [Change]) -> Bool {
+spec fn are_changes_in_order(changes: [Change]) -> Bool {
   every j in 0..changes.size {
     changes[j].a < changes[j].b
       and every i in 0..j { (changes[i].a, changes[i].b) < (changes[j].a, changes[j].b) }

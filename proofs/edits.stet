@@ -60,7 +60,7 @@ spec fn makes_difference(points: [Point], index: Size, place: Point?, a: Size, b
   }
 }
 
-spec fn has_recorded(table: LinkTable, earlier: LinkTable, changes: [Change]) -> Bool {
+spec fn has_applied(table: LinkTable, earlier: LinkTable, changes: [Change]) -> Bool {
   (every change in changes { table.get(change.a, change.b) == change.after }) and every a: Size {
     every b: Size {
       a > b or table.get(a, b) == earlier.get(a, b) or lists(changes, a, b)
@@ -164,10 +164,10 @@ proof fn changes_are_the_report(
   pairs: [Pair],
   changes: [Change],
 ) {
-  require records(table, points, none),
+  require is_true_table(table, points, none),
     is_edit(points, index, place),
     fits_in_a_list(points.size),
-    are_in_order(changes)
+    are_changes_in_order(changes)
   require covers_changes(pairs, points, index, points.get(index)),
     covers_changes(pairs, points, index, place)
   require every change in changes {
@@ -216,7 +216,7 @@ proof fn changes_are_the_report(
   }
 }
 
-proof fn report_updates_the_record(
+proof fn report_keeps_table_true(
   earlier: LinkTable,
   table: LinkTable,
   changes: [Change],
@@ -224,10 +224,10 @@ proof fn report_updates_the_record(
   after: [Point],
   removed: Size?,
 ) {
-  require records(earlier, before, none),
+  require is_true_table(earlier, before, none),
     is_report(changes, before, after, removed),
-    has_recorded(table, earlier, changes)
-  claim records(table, after, removed)
+    has_applied(table, earlier, changes)
+  claim is_true_table(table, after, removed)
 
   prove every a: Size {
     every b: Size {
@@ -250,7 +250,7 @@ proof fn last_point_can_be_renumbered(
   others: [Site],
 ) {
   require index < points.size - 1, fits_in_a_list(points.size)
-  require records(table, points.swap_removed(index), index)
+  require is_true_table(table, points.swap_removed(index), index)
   require every site: Site {
     root.holds(site)
       == (site.index != index and site.index < points.size and points[site.index] == site.point)

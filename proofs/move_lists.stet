@@ -75,8 +75,8 @@ proof fn differences_are_the_report(
   start: [Point],
   end: [Point],
 ) {
-  require remembers(originals, table, start), records(table, end, none)
-  require are_in_order(changes), are_differences(changes, originals, table)
+  require remembers(originals, table, start), is_true_table(table, end, none)
+  require are_changes_in_order(changes), are_differences(changes, originals, table)
   claim is_report(changes, start, end, none)
 }
 

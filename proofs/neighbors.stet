@@ -82,7 +82,7 @@ proof fn links_join_neighbors(points: [Point], setting: Setting, links: [Link]) 
   }
 }
 
-proof fn true_links_are_the_record(table: LinkTable, points: [Point], batches: [List<Link>]) {
+proof fn true_links_make_true_table(table: LinkTable, points: [Point], batches: [List<Link>]) {
   require fits_in_a_list(points.size)
   require has_only_true_links(table, points), batches.size > points.size / points_per_batch
   require every batch in batches {
@@ -90,7 +90,7 @@ proof fn true_links_are_the_record(table: LinkTable, points: [Point], batches: [
   }
 
   require every a, _ in points { has_links_from(points, batches[a / points_per_batch], a) }
-  claim records(table, points, none)
+  claim is_true_table(table, points, none)
 
   prove every a: Size {
     every b: Size {
