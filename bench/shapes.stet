@@ -53,7 +53,8 @@ pub fn place(shape: Shape, index: Size, count: Size, edit rng: random.Rng) -> Po
   }
 }
 
-fn polar(radius: F64, turn: F64) -> Point {
+// The point nearest to a place on a circle around (0, 0). `turn` goes from 0 to 1 around it.
+pub fn polar(radius: F64, turn: F64) -> Point {
   Point(rounded(radius * (tau * turn).cos()), rounded(radius * (tau * turn).sin()))
 }
 

@@ -2,22 +2,9 @@ import neighbors {
   Change, Link, Move, NoSuchPoint, Point, Refusal, Setting, Skeleton, gabriel,
   relative_neighborhood,
 }
+import ./answers { expect_report, written, written_links }
+import ./inputs { Place }
 import ./layouts { Layout }
-import ./model
-
-fn written(changes: [Change]) -> Text {
-  changes
-    .map(change => "{change.a}-{change.b}: {name(change.before)} to {name(change.after)}")
-    .join("; ")
-}
-
-fn name(last: Setting?) -> Text {
-  if last is some(setting) { "{setting}" } else { "none" }
-}
-
-fn written_links(skeleton: Skeleton) -> Text {
-  skeleton.links(gabriel).map(link => "{link.a}-{link.b} to {link.last_setting}").join("; ")
-}
 
 fn three_points() -> Skeleton { Skeleton([Point(0, 0), Point(10, 0), Point(5, 6)]) }
 
@@ -303,17 +290,8 @@ test "each layout answers as if built afresh while it grows, mixes with others a
   expect skeleton.points.is_empty()
 }
 
-type Small = Int where -4 <= it <= 4
-type Place = small(Small, Small) | anywhere(Point)
 type Steps = List<(Step, Size, Place)> where it.size <= 30
 type Start = Int where 0 <= it <= 30
-
-fn Place.point(self) -> Point {
-  match self {
-    :small(x, y) => Point { x, y }
-    :anywhere(anywhere) => anywhere
-  }
-}
 
 test "any run of edits answers as if built afresh" (start: Start, steps: Steps) {
   var skeleton = Skeleton(Layout.lattice.points(start, seed: 23))
@@ -326,8 +304,7 @@ fn check_moves(points: [Point], moves: [Move]) {
   changes = listed.move_all(moves)
   for move in moves { singly.move(move.index, move.point) }
   expect listed.points == singly.points and listed.links(gabriel) == singly.links(gabriel)
-  expect changes.map(change => (change.a, change.b, change.before, change.after))
-    == model.changes(points.map(point => some(point)), singly.points.map(point => some(point)))
+  expect_report(changes, points.map(point => some(point)), singly.points.map(point => some(point)))
 }
 
 test "each layout has the model's report for a list of moves" {

@@ -1,5 +1,6 @@
 import graph { Graph }
 import neighbors { NoSuchPoint, Point, Setting, Skeleton, gabriel, relative_neighborhood }
+import ./inputs { Places, Points }
 import ./layouts { Layout }
 import ./model
 
@@ -76,9 +77,6 @@ test "a large set has the model's neighbors, and its links agree with them" {
   }
 }
 
-type Small = Int where -5 <= it <= 5
-type Places = List<(Small, Small)> where it.size <= 80
-type Points = List<Point> where it.size <= 80
 type Twelfths = Int where 12 <= it <= 24
 
 test "points with many ties have the model's graph" (places: Places, width: Twelfths) {

@@ -1,7 +1,7 @@
 // Point sets for tests, chosen for their ties, uneven density and extreme coordinates.
 
-import math { tau }
 import random
+import ../bench/shapes { polar }
 import ../geometry/plane { Point }
 
 pub type Layout =
@@ -27,11 +27,8 @@ pub fn Layout.points(self, count: Size, seed: Int) -> List<Point> {
 // Points at even steps around a circle.
 pub fn ring(center: Point, radius: Int, count: Size) -> List<Point> {
   List.filled_by(count, step => {
-    angle = tau * F64(step) / F64(count)
-    Point {
-      x: center.x + rounded(F64(radius) * angle.cos()),
-      y: center.y + rounded(F64(radius) * angle.sin()),
-    }
+    offset = polar(F64(radius), F64(step) / F64(count))
+    Point { x: center.x + offset.x, y: center.y + offset.y }
   })
 }
 
@@ -55,9 +52,9 @@ fn Layout.draw(self, edit rng: random.Rng) -> (Int, Int) {
       (step + gap, step - gap)
     }
     :wheel => {
-      angle = tau * rng.float()
-      radius = if rng.chance(0.02) { 0.0 } else { 1e6 }
-      (rounded(radius * angle.cos()), rounded(radius * angle.sin()))
+      turn = rng.float()
+      Point { x, y } = polar(if rng.chance(0.02) { 0.0 } else { 1e6 }, turn)
+      (x, y)
     }
   }
 }
@@ -65,7 +62,3 @@ fn Layout.draw(self, edit rng: random.Rng) -> (Int, Int) {
 fn within(edit rng: random.Rng, reach: Int) -> Int { rng.below(2 * reach + 1) - reach }
 
 fn near_limit(edit rng: random.Rng) -> Int { (limit - rng.below(5)) * (2 * rng.below(2) - 1) }
-
-fn rounded(x: F64) -> Int {
-  x.round().to_int() else panic("a layout's coordinates are finite")
-}

@@ -1,12 +1,8 @@
 import neighbors { Change, NoSuchPoint, Point, Skeleton }
 import tasks
+import ./answers { expect_report }
+import ./inputs { Index, Places, Points, Small }
 import ./layouts { Layout }
-import ./model
-
-fn expect_report(changes: [Change], before: [Point?], after: [Point?]) {
-  expect changes.map(change => (change.a, change.b, change.before, change.after))
-    == model.changes(before, after)
-}
 
 fn expect_the_models_reports(skeleton: Skeleton, index: Size, place: Point) {
   places = skeleton.points.map(point => some(point))
@@ -29,11 +25,6 @@ test "each layout has the model's reports, for places in it and from other layou
   places = layout.points(8, seed: 17) + Layout.all.map(other => other.points(1, seed: 18)[0])
   for at, place in places { expect_the_models_reports(skeleton, 3 * at, place) }
 }
-
-type Small = Int where -5 <= it <= 5
-type Places = List<(Small, Small)> where it.size <= 40
-type Points = List<Point> where it.size <= 40
-type Index = Int where 0 <= it < 40
 
 test "points with many ties have the model's reports" (
   places: Places,
