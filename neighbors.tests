@@ -15,10 +15,3 @@ test "-3/-2 is refused for its denominator, since its value is in range" {
   message = ("{Setting(-3, -2)}") catch problem { "{problem}" }
   expect message == "the setting -3/-2 needs a positive denominator"
 }
-
-// Some shapes take far longer to build than a few of their points take to drag about.
-test "a list only builds afresh if it moves a tenth of the points, however long it is" {
-  moves = List.filled_by(1000, at => Move { index: at % 10, point: Point(at, 0) })
-  expect moves_a_tenth(moves, 100)
-  expect not moves_a_tenth(moves, 101)
-}

@@ -1,7 +1,7 @@
 import graph { Graph }
 import neighbors { NoSuchPoint, Point, Setting, Skeleton, gabriel, relative_neighborhood }
 import ./inputs { Places, Points }
-import ./layouts { Layout }
+import ./layouts { Layout, triangle }
 import ./model
 
 fn pairs(skeleton: Skeleton, setting: Setting) -> List<(Int, Int)> {
@@ -20,8 +20,8 @@ test "a square keeps both diagonals in the circle, and loses them just past it" 
 }
 
 test "two longest sides that tie both stay" {
-  triangle = Skeleton([Point(0, 0), Point(2, 0), Point(1, 9)])
-  expect pairs(triangle, relative_neighborhood) == [(0, 1), (0, 2), (1, 2)]
+  skeleton = Skeleton([Point(0, 0), Point(2, 0), Point(1, 9)])
+  expect pairs(skeleton, relative_neighborhood) == [(0, 1), (0, 2), (1, 2)]
 }
 
 test "copies of a point are linked to each other, and share their other links" {
@@ -30,7 +30,7 @@ test "copies of a point are linked to each other, and share their other links" {
 }
 
 test "asking for the neighbors of an index that isn't a point names that index" {
-  skeleton = Skeleton([Point(0, 0), Point(10, 0), Point(5, 6)])
+  skeleton = Skeleton(triangle)
   index = each(3, -1, Int.max_value(), Int.min_value())
   answer = ("{skeleton.neighbors_of(index, gabriel)}") catch problem { "{problem}" }
   expect answer == "there is no point {index}"

@@ -10,6 +10,9 @@ pub type Places = List<(Small, Small)> where it.size <= most_points
 pub type Points = List<Point> where it.size <= most_points
 pub type Index = Int where 0 <= it < most_points
 
+// How many points there are before some edits.
+pub type Start = Int where 0 <= it <= 30
+
 // Where an edit puts a point.
 pub type Place = small(Small, Small) | anywhere(Point)
 

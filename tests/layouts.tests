@@ -16,6 +16,15 @@ pub type Layout =
 
 const limit = 1_000_000_000
 
+// Most of the hand-worked cases start from one of these.
+pub const triangle: List<Point> = [
+  Point { x: 0, y: 0 },
+  Point { x: 10, y: 0 },
+  Point { x: 5, y: 6 },
+]
+
+pub const five_points: List<Point> = triangle + [Point { x: 15, y: 8 }, Point { x: 20, y: 0 }]
+
 pub fn Layout.points(self, count: Size, seed: Int) -> List<Point> {
   var rng = random.new(seed)
   List.filled_by(count, _ => {

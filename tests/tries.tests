@@ -2,7 +2,7 @@ import neighbors { Change, NoSuchPoint, Point, Skeleton }
 import tasks
 import ./answers { expect_report }
 import ./inputs { Index, Places, Points, Small }
-import ./layouts { Layout }
+import ./layouts { Layout, triangle }
 
 fn expect_the_models_reports(skeleton: Skeleton, index: Size, place: Point) {
   places = skeleton.points.map(point => some(point))
@@ -41,7 +41,7 @@ test "any points have the model's reports" (points: Points, at: Index, place: Po
 }
 
 test "a removal renumbers the last point, unless it removes that one" {
-  skeleton = Skeleton([Point(0, 0), Point(10, 0), Point(5, 6)])
+  skeleton = Skeleton(triangle)
   expect skeleton.try_remove(each(0, 1)).renumbered == 2
   expect skeleton.try_remove(2).renumbered is none
   expect Skeleton([]).try_remove(0) fails NoSuchPoint { index: 0 }
