@@ -210,6 +210,8 @@ proof fn changes_are_the_report(
   } by {
     neighbors_before(points, index, a, b, setting)
     neighbors_after(points, index, place, a, b, setting)
+
+    // The other points are the same before and after, so it's this one that matters to the pair.
     prove makes_difference(points, index, place, a, b)
       or makes_difference(points, index, points.get(index), a, b)
     prove pairs.has((a, b))
@@ -262,7 +264,6 @@ proof fn last_point_can_be_renumbered(
 
   last = points.size - 1
 
-  prove not reaches(table.get(last, last), gabriel)
   prove every b: Size {
     if table.get(last, b) is not none {
       any other in others { other.index == b }

@@ -50,6 +50,7 @@ proof fn rising_lists_agree(one: [Size], other: [Size]) {
   require is_rising(one), is_rising(other), every index: Size { one.has(index) == other.has(index) }
   claim one == other
 
+  // There's only one way to put the same indexes in rising order.
   same_members_sorted(one, other, (x, y) => x < y)
 }
 
@@ -69,6 +70,7 @@ proof fn only_one_last_setting(
 proof fn same_reach_is_same_setting(one: Setting?, other: Setting?) {
   claim one == other or any setting: Setting { reaches(one, setting) != reaches(other, setting) }
 
+  // Each reaches itself, so if they reach the same settings, neither is wider than the other.
   prove if one is some(last) { reaches(one, last) }
   prove if other is some(last) { reaches(other, last) }
 
