@@ -1,9 +1,12 @@
 # neighbors
 
-Links points that have nothing between them. Give it integer points, and it gives you their Gabriel
-graph, their relative-neighborhood graph or any graph in between (the lune-based beta-skeletons).
-For a pair that isn't linked, it names the point that's in the way. There's no number of neighbors
-to choose, so dense and sparse areas are both joined well.
+This is a Stet package that links points which have nothing between them. Use it to turn a set of
+places into a network, such as the footpaths between villages. You don't choose a number of
+neighbors for each point, so dense and sparse areas are both joined well.
+
+You give it points with integer coordinates, and it gives you their Gabriel graph, their
+relative-neighborhood graph or any graph in between. These are known as the lune-based
+beta-skeletons. For a pair that isn't linked, it names the point that's in the way.
 
 Two points are linked if no point is strictly inside the region between them. A *setting*, which is
 an exact fraction from 1 to 2, says how wide that region is:
@@ -14,8 +17,20 @@ an exact fraction from 1 to 2, says how wide that region is:
 | In between, such as `Setting(3, 2)` | The lens where two discs overlap, each that many times as wide as the link |
 | `relative_neighborhood`, or 2 | Everything nearer to both ends than they are to each other |
 
-## Using it
-Add this folder to your Stet program with `stet add PATH/TO/THIS/FOLDER geo/neighbors`.
+## Your first program
+You need `stet` on your PATH. Open a shell in this package's folder, and run these commands. They
+make an empty folder beside it, start a program there, and add the package to that program.
+
+```sh
+package=$PWD
+mkdir ../first-links
+cd ../first-links
+stet new . tool empty
+stet add "$package" geo/neighbors
+```
+
+Replace what's in src/main.stet with this program. It links three points, and then asks why one of
+the links is missing at a wider setting.
 
 ```stet
 import geo/neighbors { Point, Setting, Skeleton, gabriel }
@@ -31,6 +46,15 @@ fn main() {
   }
 }
 ```
+
+Run it from the same folder.
+
+```sh
+stet run
+```
+
+It prints each link with the widest setting that has it, and then the point that's in the way.
+
 ```text
 0-1 lasts up to 61/50
 0-2 lasts up to 2
@@ -38,6 +62,7 @@ fn main() {
 At 3/2, point 2 blocks 0-1
 ```
 
+## Building and asking
 | Call | What it does |
 |-|-|
 | `Point(x, y)` | Makes a point. It fails with `PointOutOfRange` beyond ±1,000,000,000. |
@@ -47,9 +72,6 @@ At 3/2, point 2 blocks 0-1
 | `skeleton.neighbors(setting)` | The same graph, as a sorted list of neighbors for each point. |
 | `skeleton.neighbors_of(index, setting)` | One point's neighbors, in rising order, without making the other lists. It fails with `NoSuchPoint { index }` unless the index is a point's. |
 | `skeleton.explain(a, b, setting)` | `:linked(Link)`, or `:blocked(Refusal { blocker, last_setting })`, whose `last_setting` is none if the pair is never linked. It fails with `BadPair` unless `a` and `b` are two different indexes of points. |
-
-demo/main.stet plans footpaths between villages, and demo/picture.stet prints an SVG of the three
-graphs side by side.
 
 Points at the same place stay separate points. They're linked to each other, and have the same links
 to the rest.
@@ -132,30 +154,70 @@ fn main() {
 1 change
 ```
 
+## The demos and the benchmark
+Run these from this package's folder. The first demo plans footpaths between five villages, and says
+why some pairs don't get one. The second draws the three graphs side by side, in a picture that a
+browser can open.
+
+```sh
+stet run demo/main.stet
+mkdir -p tmp
+stet run demo/picture.stet > tmp/picture.svg
+```
+
+The benchmark times building, asking and editing. Build it first, since `stet run` doesn't optimize.
+
+```sh
+stet build bench/main.stet -o tmp/bench
+tmp/bench 100000 scattered
+```
+
+Its arguments are a number of points and one of the shapes in bench/shapes.stet. Add the word `grow`
+after them to add the points one at a time. If you name no shape, it times them all, including the
+slow ones, so start small. `tmp/bench 2000` takes about half a minute.
+
 ## Speed
-Candidate links are tested against a grid that gets finer where the points crowd. A million
-scattered or clustered points take about 4 seconds and 200 MB. With a thousand strays at all
-distances around them, that's 7 seconds and 420 MB. An edit among scattered points only looks at
-those around it. These times are for a million of them, added and edited at random places:
+The package is quick when the points are scattered or clustered. **It can be very slow when they lie
+densely along rings, curves or slanted rows.** All the times here were measured by hand, so take
+them as a rough guide.
 
-| Call | Built in one go | Grown from empty |
-|-|-|-|
-| Building, or adding them all one at a time | 4.5 s | 150 s |
-| `links`, the first time and after that | 45 ms, 11 ms | 39 ms, 9 ms |
-| `neighbors` | 160 ms | 150 ms |
-| 100 of `explain` | 0.7 ms | 0.7 ms |
-| 100 of `neighbors_of` | 1 ms | 1 ms |
-| 100 of `add`, or of `try_add` | 15 ms, 20 ms | 12 ms, 20 ms |
-| 100 of `move`, or of `try_move` | 39 ms, 34 ms | 37 ms, 35 ms |
-| `move_all` of 100 moves | 40 ms | 39 ms |
-| 100 of `remove`, or of `try_remove` | 26 ms, 14 ms | 26 ms, 14 ms |
+A million scattered or clustered points take about 4 seconds and 200 MB to build. With a thousand
+strays at all distances around them, that's 7 seconds and 420 MB. An edit among scattered points
+only looks at those around it. These times are for a million of them, edited at random places:
 
-A list that moves a tenth of the points or more builds afresh, so it takes little longer than
-building from where they end up, and needs memory for both skeletons. Shifting all of the million
-takes 4.6 s and 450 MB. A list that moves fewer points takes as long as its single moves.
+| Call | Time |
+|-|-|
+| Building in one go | 4.5 s |
+| Adding them all one at a time | 150 s |
+| The first call of `links` | 45 ms |
+| A later call of `links` | 11 ms |
+| One call of `neighbors` | 160 ms |
+| 100 calls of `explain` | 0.7 ms |
+| 100 calls of `neighbors_of` | 1 ms |
+| 100 calls of `add` | 15 ms |
+| 100 calls of `try_add` | 20 ms |
+| 100 calls of `move` | 39 ms |
+| 100 calls of `try_move` | 34 ms |
+| One `move_all` of 100 moves | 40 ms |
+| 100 calls of `remove` | 26 ms |
+| 100 calls of `try_remove` | 14 ms |
 
-Points that densely line a wide gap, in slanted rows or in curves, are much slower. Their time can
-grow with the square of their number, or faster. bench/main.stet times these shapes and others:
+A list that moves a tenth of the points or more builds afresh. It takes little longer than building
+from where the points end up, and needs memory for both skeletons. Shifting all of the million takes
+4.6 s and 450 MB. A list that moves fewer points takes as long as its single moves.
+
+### Shapes that are slow to build
+When points densely line a wide gap, the time can grow with the square of their number, or faster.
+So a shape that's quick at one size can be very slow at twice that size. A ring of radius
+1,000,000,000 shows how sudden this is:
+
+| Points in the ring | Time to build |
+|-|-|
+| 100,000 | 0.2 s |
+| 200,000 | 5 to 10 s |
+| 400,000 | Over 2 minutes |
+
+These shapes slow down sooner:
 
 | Shape | 25,000 points | 100,000 points |
 |-|-|-|
@@ -163,28 +225,38 @@ grow with the square of their number, or faster. bench/main.stet times these sha
 | A hub inside a ring | 1.2 s | 12 s |
 | A small cluster inside a large ring | 3.4 s | 60 s |
 | Two slanted rows, thousands of times farther apart than they're long | 4 s | 70 s |
-| Two rough slanted rows, 80 times farther apart than they're long | 3.6 s | 22 s for only 50,000 |
 
-### Slow edits
-Edits and tries are slow in those shapes too. They're also slow far outside the points, and on or
+Two rough slanted rows, 80 times farther apart than they're long, are slower still. They take 3.6 s
+with 25,000 points, and 22 s with only 50,000.
+
+### Edits that are slow
+Edits and tries are slow in all of those shapes. They're also slow far outside the points, and on or
 beside a row, a curve or a straight edge, since they look at all the points along it. So the order
-of adding matters, and an edit can take far longer than the build did:
+of adding matters, and one edit can take far longer than the build did.
 
-| Points | Building | Editing |
-|-|-|-|
-| A million scattered in a square of side 100,000 | 4.2 s | 3 to 100 ms for one try far outside, depending on the direction |
-| A ring of 100,000, of radius 1,000,000,000 | 0.2 s | 0.2 s for one move along it, and 12 s to try adding its center |
-| A lattice 1,000 wide and 100 high | 0.3 s | 46 s to add row by row, and 7 s shuffled |
-| 30,000 scattered | 0.1 s | 40 s to add from the outside in, and 2 s shuffled |
-| A winding track of 20,000 | 22 ms | 39 s to add in order, and 58 s shuffled |
-| A slanted row of 5,000 | 4 ms | 1.4 s for a list that shifts 499 far away, and 5 ms if it shifts 500 or all |
+| Points | Time to build | Edit | Time to edit |
+|-|-|-|-|
+| A million scattered in a square of side 100,000 | 4.2 s | Try one place far outside | 3 to 100 ms, depending on the direction |
+| The ring above, with 100,000 | 0.2 s | Move one point along it | 0.2 s |
+| | | Try adding its center | 12 s |
+| A lattice 1,000 wide and 100 high | 0.3 s | Add them all, row by row | 46 s |
+| | | Add them all, shuffled | 7 s |
+| 30,000 scattered | 0.1 s | Add them all, from the outside in | 40 s |
+| | | Add them all, shuffled | 2 s |
+| A winding track of 20,000 | 22 ms | Add them all, in order | 39 s |
+| | | Add them all, shuffled | 58 s |
+| A slanted row of 5,000 | 4 ms | Shift 499 far away, in one list | 1.4 s |
+| | | Shift 500 or all, in a list that builds afresh | 5 ms |
 
-If you have the points already, build from them in one go. If you don't need the reports, building
-afresh is also quicker than moving more than about 2% of scattered points, than fifty of the slowest
-edits far outside a million, or than even a few edits along a row or a curve.
+If you have the points already, build from them in one go. If you don't need the reports, it's also
+quicker to build afresh than to do any of these:
+- Move more than about 2% of a set of scattered points.
+- Make more than about fifty edits far outside a million points. Each can take 100 ms, and building
+  takes under 5 s.
+- Make even a few edits along a row or a curve.
 
 ## What's proved
-For any points and any setting:
+Stet's prover has checked that these hold for any points and any setting:
 - `links` has exactly the pairs with no point strictly inside their region, each once and in order,
   and `explain` agrees.
 - `neighbors` and `neighbors_of` give a point exactly the others that it's linked to, each once and
@@ -206,8 +278,8 @@ For any points and any setting:
 - A try gives the same report as its edit would. Neither a try nor an edit that fails changes
   anything.
 - Settings are in lowest terms, and two are `==` exactly when their fractions are equal.
-- A call fails exactly when "Using it" or "Editing" says that it does. `NoSuchPoint` names the index
-  that was given, or the first bad one in a list of moves.
+- A call fails exactly when "Building and asking" or "Editing" says that it does. `NoSuchPoint`
+  names the index that was given, or the first bad one in a list of moves.
 - Making a point, a setting or a skeleton, and every query, edit and try, comes to an end. None of
   them panics, overflows or reads out of range, unless it runs out of memory or stack.
 
@@ -218,22 +290,20 @@ they show that the stack has room for `Skeleton(points)`, `explain`, `neighbors_
 tries, which recurse once for each level of the grid. The grid is proved to have at most 32 levels.
 
 ## What's only tested
-- What a `PointOutOfRange`, a `SettingOutOfRange` or a `BadPair` says was wrong.
-- How points, settings and failures are printed, and `approximate()`.
-- That the grid leaves few candidate links among scattered points, clusters and many small rings
-  with hubs.
-- That a program which uses the package can be proved and released. test/callers.sh ships the first
-  example above, and slow/callers.sh ships each example, each call alone and all the calls together.
-  slow/publish.sh checks that programs which trust a published version can assume its claims. Run
-  the two in slow/ by hand after changing a claim or a proof.
+Tests check these on chosen examples, but nothing proves them:
+- A `PointOutOfRange`, a `SettingOutOfRange` or a `BadPair` says what was wrong.
+- Points, settings and failures print correctly, and `approximate()` gives the right float.
+- A program that uses the package can be proved and released. One that trusts a published version
+  can assume its claims.
+- The search looks at few candidate links among scattered points, clusters and many small rings with
+  hubs. Edits don't wear down the grid that it uses.
+- Among a million scattered points, a hundred edits or tries at places among the points take less
+  time than building once, and so do a hundred calls of `neighbors_of`. A list of a hundred moves
+  takes about as long as making them singly, and at most twice as long.
+- A list that moves a tenth of the points or more takes at most ten times as long as two builds: one
+  of the points before it, and one of those after.
 
-Edits' speed is only tested too. The tests check that an edited grid is the same one that would be
-built afresh, so that edits don't wear it down. test/edits.stet checks that among a million points,
-a hundred edits, tries or calls of `neighbors_of` take less time than building, and that a list of a
-hundred moves takes at most twice as long as making them singly. test/shifts.stet checks that a
-list which moves a tenth of the points or more takes at most ten times as long as building the
-points from before it and those from after it. The times above were measured by hand.
+As a second check on the proofs, tests compare the graphs, blockers and reports with a slow, plain
+model, on ties, lines, circles, repeated points and extreme coordinates.
 
-The tests also compare the graphs, blockers and reports with a slow model, on ties, lines, circles,
-repeated points and extreme coordinates. They take every pair of up to 80 points (50 for reports),
-and some of the pairs of up to 3,000. test/large.stet checks every link of a lattice of 90,000.
+If you're going to change the package, start with AGENTS.md.
