@@ -231,8 +231,7 @@ fn renumber(edit table: LinkTable, others: [Site], from: Size, to: Size) {
   }
 }
 
-// The claims above are written in these terms. One that a `proved require` names has to be here and
-// not in proofs/, or a published version leaves all of its proofs to its users.
+// A `proved require` above names these terms, so they can't go in proofs/. See AGENTS.md.
 
 spec fn is_edit(points: [Point], index: Size, place: Point?) -> Bool {
   index < points.size or (index == points.size and place is not none)

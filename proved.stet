@@ -1,8 +1,7 @@
-// The laws of SPEC.md, stated about what the package returns. This file is only here for its
-// proofs.
+// The package's laws, stated about what it returns: those of SPEC.md about regions and graphs, and
+// then those about edits and their reports. This file is only here for its proofs.
 //
-// `links` could run out of memory. A lemma about it has to say `returns`, or importers can't assume
-// it.
+// A law that calls `links` has to say `returns`, or importers can't assume it. See AGENTS.md.
 
 import ./geometry/fractions { Ratio, lowest_terms_are_unique }
 import ./geometry/lens
